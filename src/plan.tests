@@ -1,0 +1,24 @@
+import ./samples { network }
+
+expect decide([], []) == []
+
+test "a preferred network stays, and is the reason for the others' change" {
+  same = [network(0, 7), network(0, 7), network(0, 7)]
+  expect decide(same, [1]) == [:renumber(1), :keep, :renumber(1)]
+}
+
+test "a proposal that breaks the rules is overruled" {
+  networks = [network(0, 7), network(0, 3, is_fixed: true), network(8, 9), network(8, 9)]
+  expect decide(networks, [0, 3, 2, 3]) == [:renumber(1), :keep, :renumber(3), :keep]
+}
+
+test "a fixed network is the reason where there is one" {
+  networks = [network(0, 3), network(4, 7, is_fixed: true), network(0, 7)]
+  expect decide(networks, []) == [:keep, :keep, :renumber(1)]
+}
+
+test "fixed networks that clash both stay, and are listed once" {
+  networks = [network(0, 7, is_fixed: true), network(0, 7), network(4, 5, is_fixed: true)]
+  expect decide(networks, []) == [:keep, :renumber(0), :keep]
+  expect fixed_clashes(networks) == [Pair { first: 0, second: 2 }]
+}
