@@ -1,5 +1,5 @@
 // Small banks for the tests.
-import ./bank { Network, Span }
+import ./bank { Bank, Island, Network, Rupiah, Span }
 
 pub fn network(
   first: Int,
@@ -19,4 +19,9 @@ pub fn network(
     is_fixed,
     zones: copy zones,
   }
+}
+
+pub fn bank_of(travel_costs: [Rupiah], networks: [Network], device_cost: Rupiah = 1) -> Bank {
+  islands = travel_costs.map(travel_cost => Island { name: "island", travel_cost })
+  Bank { islands, networks: copy networks, device_cost }
 }
