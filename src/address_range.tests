@@ -1,0 +1,54 @@
+// These call the real ipaddress.
+import ./bank { overlap }
+
+fn dotted(bits: Int) -> Text { u32(bits).be_bytes().map(byte => "{byte}").join(".") }
+
+fn share_an_address(a: Str, b: Str) -> Bool { overlap(read_range(a).span, read_range(b).span) }
+
+test "every netmask is read as its prefix length" {
+  length = each(1..=32)
+  size = 1 << (32 - length)
+  range = read_range("128.0.0.0/{dotted((1 << 32) - size)}")
+  expect range == read_range("128.0.0.0/{length}") and range.text == "128.0.0.0/{length}"
+  expect range.span.last - range.span.first + 1 == size
+}
+
+test "every wildcard mask is caught" {
+  length = each(1..=31)
+  mask = dotted((1 << (32 - length)) - 1)
+  expect read_range("128.0.0.0/{mask}") fails :wildcard_mask(_)
+  expect read_range("128.0.0.1/{mask}") fails :wildcard_mask(_)
+}
+
+test "the wildcards for one host and for any, which Python reads as their opposites, are caught" {
+  expect read_range("10.1.2.3/0.0.0.0") fails :wildcard_mask("0.0.0.0/0")
+  expect read_range("0.0.0.0/255.255.255.255") fails :wildcard_mask("0.0.0.0/32")
+}
+
+test "a range that leaves doubt is refused" {
+  expect read_range("10.1.0.0") fails :no_mask
+  expect read_range("10.1.0.1/24") fails :host_bits("10.1.0.0/24")
+  expect read_range("fd00::1/64") fails :host_bits("fd00::/64")
+}
+
+test "what isn't a range is refused" {
+  text = each("", "lan", "10.0.0.0/33", "010.0.0.0/8", "10.0.0.0/0.255.0.255", "10.0.0.0 0.0.0.255")
+  expect read_range(text) fails :not_a_range
+}
+
+test "ranges overlap as their addresses do" {
+  expect share_an_address("10.0.0.0/8", "10.255.255.255/32")
+  expect not share_an_address("10.0.0.0/24", "10.0.1.0/24")
+  expect share_an_address("fd00::/48", "FD00:0:0:ffff::/64")
+  expect not share_an_address("fd00::/128", "fd00::1/128")
+  expect share_an_address("::/0", "ffff:ffff:ffff:ffff:ffff:ffff:ffff:ffff/128")
+}
+
+test "IPv4 only overlaps the IPv6 addresses that stand for it" {
+  expect not share_an_address("10.0.0.0/8", "::a00:0/104")
+  expect share_an_address("10.0.0.0/8", "::ffff:10.1.0.0/112")
+}
+
+test "any text is read or refused" (text: Text, mask: Text) {
+  _ = read_range("{text}/{mask}") catch _ { return }
+}
