@@ -1,0 +1,88 @@
+// Reads the bank's lists of islands and networks.
+import unicode
+import ./address_range
+import ./bank { Island, Network }
+import ./sheet { BadRow, Row }
+
+const zone_separators = ascii_set(" \t\r\n,;|")
+
+pub fn read_islands(text: Str) -> List<Island> {
+  var islands = List<Island>(), lines = Map<Text, Size>()
+  sheet.each_row(text, ["island", "travel_cost"], row => {
+    name = row.name("island")
+    refuse_repeat(edit lines, unicode.name_key(name), row, "island")
+    islands.push(Island { name, travel_cost: row.number("travel_cost") })
+  })
+
+  islands
+}
+
+// `zones` has each zone's name, at the position by which the networks refer to it.
+pub data Inventory { networks: List<Network>, zones: List<Text> }
+
+pub fn read_networks(text: Str, islands: [Island]) -> Inventory {
+  var island_positions = Map<Text, Size>()
+  for at, island in islands { island_positions[unicode.name_key(island.name)] = at }
+
+  var networks = List<Network>(), zone_positions = Map<Text, Int>()
+  var lines = Map<(Size, Text, Text), Size>()
+  sheet.each_row(text, ["island", "branch", "network", "range", "devices", "fixed"], row => {
+    island = island_positions.get(unicode.name_key(row.name("island")))
+      else fail row.bad_cell("island", "isn't in the list of islands")
+    branch = row.name("branch")
+    name = row.name("network")
+
+    // A row that's listed twice would clash with itself.
+    key = (island, unicode.name_key(branch), unicode.name_key(name))
+    refuse_repeat(edit lines, key, row, "network")
+
+    range = address_range.read_range(row.cell("range")) catch e {
+      fail row.bad_cell("range", e.message())
+    }
+
+    networks.push(Network {
+      branch,
+      name,
+      island,
+      range: range.text,
+      span: range.span,
+      devices: row.number("devices"),
+      is_fixed: row.yes_or_no("fixed"),
+      zones: read_zones(row.cell("zones"), edit zone_positions),
+    })
+  })
+
+  Inventory { networks, zones: zone_positions.keys() }
+}
+
+fn read_zones(cell: Str, edit positions: Map<Text, Int>) -> List<Int> {
+  var zones = List<Int>()
+  for word in cell.split_in(zone_separators) {
+    name = unicode.name_key(word)
+    if name.is_empty() { continue }
+    next = positions.size
+    zones.push_unique(positions.get_or_insert(name, next))
+  }
+
+  zones
+}
+
+fn refuse_repeat<K: Key + Copy + Owned>(edit lines: Map<K, Size>, key: K, row: Row, column: Str) {
+  if lines.get(key) is some(line) { fail row.bad_cell(column, "is already on line {line}") }
+  lines[key] = row.line
+}
+
+// The zones that have just one network. A misspelled zone would be one, and would hide clashes.
+pub fn Inventory.lone_zones(self) -> List<Text> {
+  var members = List.filled(@zones.size, 0)
+  for network in @networks {
+    for zone in network.zones { members[zone] += 1 }
+  }
+
+  var lone = List<Text>()
+  for zone, name in @zones {
+    if members[zone] == 1 { lone.push(name) }
+  }
+
+  lone
+}

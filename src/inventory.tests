@@ -1,0 +1,92 @@
+const header = "island,branch,network,range,devices,fixed,zones\n"
+
+fn two_islands() -> List<Island> { read_islands("island,travel_cost\nJawa,0\nFlores,9000000\n") }
+
+fn mistakes_in(read: fn() fails sheet.Mistakes) -> List<Text> {
+  read() catch e {
+    return e.all.map(mistake => "{mistake.line}: {mistake.message}")
+  }
+
+  []
+}
+
+fn network_mistakes(text: Str) -> List<Text> {
+  mistakes_in(() => { _ = read_networks(text, two_islands()) })
+}
+
+test "a row becomes a network" {
+  text = header + " FLORES ,Ende,tellers,10.1.0.0/255.255.255.0,12,Yes,core atm\n"
+  expect read_networks(text, two_islands()).networks == [
+    Network {
+      branch: "Ende",
+      name: "tellers",
+      island: 1,
+      range: "10.1.0.0/24",
+      span: address_range.read_range("10.1.0.0/24").span,
+      devices: 12,
+      is_fixed: true,
+      zones: [0, 1],
+    },
+  ]
+}
+
+test "a spreadsheet's semicolons, mark, headings, extra columns and empty rows are accepted" {
+  text = "\u{feff}Travel_Cost;note; Island\r\n9000000;by ferry, 2 days;Flores\r\n;;\r\n"
+  expect read_islands(text) == [Island { name: "Flores", travel_cost: 9_000_000 }]
+}
+
+test "the zones column may be left out" {
+  text = "island,branch,network,range,devices,fixed\nJawa,Solo,lan,10.0.0.0/8,1,no\n"
+  expect read_networks(text, two_islands()).networks[0].zones == []
+}
+
+test "zones are matched whatever their case and separator, and a lone one is found" {
+  inventory = read_networks(
+    header + """
+      Jawa,Solo,a,10.0.0.0/8,1,no,"core, ATM"
+      Jawa,Solo,b,10.0.0.0/8,1,no,atm;Core
+      Jawa,Solo,c,10.0.0.0/8,1,no,coer|coer
+      """,
+    two_islands(),
+  )
+  expect inventory.networks.map(network => network.zones) == [[0, 1], [1, 0], [2]]
+  expect inventory.lone_zones() == ["coer"]
+}
+
+test "every bad network is reported, with its line" {
+  text = header + """
+    Jawa,Solo,a,10.0.0.0/8,1,no,
+    jawa,SOLO,A,10.0.0.0/8,1,no,
+    Flores,Solo,a,10.0.0.0/8,1,no,
+    Java,Solo,b,10.0.0.0/8,1,no,
+    Jawa,,c,10.0.0.0/8,1,no,
+    Jawa,Solo,d,10.0.0.1/8,1,no,
+    Jawa,Solo,e,10.0.0.0/8,-1,no,
+    Jawa,Solo,f,10.0.0.0/8,1,,
+    Jawa,Solo,"g
+    """
+  expect network_mistakes(text) == [
+    `3: network "A" is already on line 2`,
+    `5: island "Java" isn't in the list of islands`,
+    `6: branch is blank`,
+    `7: range "10.0.0.1/8" has host bits set; its network is 10.0.0.0/8`,
+    `8: devices "-1" isn't a whole number in plain digits`,
+    `9: fixed "" isn't yes or no`,
+    `10: a quote isn't closed`,
+  ]
+}
+
+test "a misspelled fixed column is refused, and not taken for no" {
+  expect network_mistakes("island,branch,network,range,devices,fixd\n")
+    == ["1: the header lacks fixed"]
+}
+
+test "every bad island is reported, with its line" {
+  text = "island,travel_cost\nBali,1.500\nAmbon,99999999999999999999\nJawa,0\nJAWA ,5\n"
+  expect mistakes_in(() => { _ = read_islands(text) }) == [
+    `2: travel_cost "1.500" isn't a whole number in plain digits`,
+    `3: travel_cost "99999999999999999999" is too large`,
+    `5: island "JAWA" is already on line 4`,
+  ]
+  expect mistakes_in(() => { _ = read_islands("") }) == ["1: the header lacks island, travel_cost"]
+}
