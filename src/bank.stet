@@ -39,3 +39,10 @@ pub fn must_communicate(a: Network, b: Network) -> Bool {
 }
 
 pub fn clash(a: Network, b: Network) -> Bool { overlap(a.span, b.span) and must_communicate(a, b) }
+
+// Whether the dearest plan's total fits in an Int. Every other sum of costs or devices then does.
+pub fn Bank.has_countable_costs(self) -> Bool {
+  devices = Int.of(@networks.sum(network => i128(network.devices))) else return false
+  travel = @islands.sum(island => i128(island.travel_cost))
+  travel + i128(devices) * @device_cost <= Int.max_value()
+}
