@@ -8,6 +8,7 @@ import ./bank { Bank, Rupiah }
 import ./inventory
 import ./plan
 import ./report
+import ./savings
 import ./sheet { Mistakes }
 
 // Finds clashing address ranges, and chooses which networks to renumber at a low cost.
@@ -58,7 +59,7 @@ fn run(options: Options) -> Outcome {
     return :bad_input
   }
 
-  decisions = plan.decide(bank.networks, [])
+  decisions = plan.decide(bank.networks, savings.networks_to_keep(bank))
   unresolved = plan.fixed_clashes(bank.networks)
   io.with_stdout(
     add => for line in report.lines(bank, decisions, unresolved) { add("{line}\n") }
