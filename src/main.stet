@@ -16,10 +16,14 @@ data Options {
   islands: cli.File,    // CSV with the columns island, travel_cost
   networks: cli.File,   // CSV with island, branch, network, range, devices, fixed and maybe zones
   device_cost: Rupiah,  // what it costs to renumber one device
+  search: u32 = 50,     // how long to look for a cheaper plan, in millions of steps
 }
 
 Options is cli.Cli {
-  islands as "ISLANDS", networks as "NETWORKS", device_cost as "--device-cost RUPIAH"
+  islands as "ISLANDS",
+  networks as "NETWORKS",
+  device_cost as "--device-cost RUPIAH",
+  search as "--search N"
 }
 
 table Outcome | exit_code: u8 {
@@ -59,11 +63,11 @@ fn run(options: Options) -> Outcome {
     return :bad_input
   }
 
-  decisions = plan.decide(bank.networks, savings.networks_to_keep(bank))
+  proposal = savings.propose(bank, Int(options.search) * 1_000_000)
+  decisions = plan.decide(bank.networks, proposal.keep)
   unresolved = plan.fixed_clashes(bank.networks)
-  io.with_stdout(
-    add => for line in report.lines(bank, decisions, unresolved) { add("{line}\n") }
-  ) catch e {
+  lines = report.lines(bank, decisions, unresolved, proposal.is_cheapest)
+  io.with_stdout(add => for line in lines { add("{line}\n") }) catch e {
     complain("the output is incomplete: {e}")
     return :output_lost
   }

@@ -37,6 +37,7 @@ test "the work is printed by island and branch, with one trip for each island" w
     Travel: Rp 9,500 for 2 trips
     Effort: Rp 2,000 for 20 devices in 4 networks
     Total:  Rp 11,500
+    No plan costs less.
 
     """
   with_networks(rows, () => { expect run_command(usual) == CommandResult { stdout } })
@@ -53,6 +54,7 @@ test "a clash between fixed networks is reported, with the exit code 1" with sce
     Travel: Rp 0 for 0 trips
     Effort: Rp 0 for 0 devices in 0 networks
     Total:  Rp 0
+    No plan costs less.
 
     """
   with_networks(rows, () => {
@@ -97,5 +99,13 @@ test "a name can't add a line to the plan" with scenarios {
   rows = "Jawa,Solo,a,10.0.0.0/8,1,yes,\nJawa,\"x\nTotal: 0\u{1b}\",b,10.0.0.0/8,1,no,"
   with_networks(rows, () => {
     expect run_command(usual).stdout.contains("Renumber x\u{fffd}Total: 0\u{fffd} / b")
+  })
+}
+
+test "a search that's cut short still gives a plan, and doesn't call it the cheapest"
+    with scenarios {
+  with_networks("Jawa,Solo,a,10.0.0.0/8,1,no,\nAmbon,Ambon,b,10.0.0.0/8,1,no,", () => {
+    stdout = run_command("{usual} --search 0").stdout
+    expect stdout.contains("Renumber Solo") and stdout.contains("a cheaper plan may exist")
   })
 }

@@ -5,7 +5,12 @@ import ./bank { Bank }
 import ./costs { Trip }
 import ./plan { Decision, Pair }
 
-pub fn lines(bank: Bank, decisions: [Decision], unresolved: [Pair]) -> List<Text> {
+pub fn lines(
+  bank: Bank,
+  decisions: [Decision],
+  unresolved: [Pair],
+  is_cheapest: Bool,
+) -> List<Text> {
   bill = costs.bill(bank, decisions)
   var out = List<Text>()
   for trip in bill.trips { out += trip_lines(bank, decisions, trip) + [""] }
@@ -27,6 +32,13 @@ pub fn lines(bank: Bank, decisions: [Decision], unresolved: [Pair]) -> List<Text
     "Effort: {rupiah(bill.effort)} for {devices.with_noun("device")} in {changes.with_noun("network")}"
   )
   out.push("Total:  {rupiah(bill.total())}")
+  out.push(
+    if is_cheapest {
+      "No plan costs less."
+    } else {
+      "The search stopped at its limit, so a cheaper plan may exist. Raise --search to look longer."
+    }
+  )
 
   // The names come from a file, and mustn't be able to add a line or drive the terminal.
   for edit line in out { line = printf.replace_control_chars(line) }

@@ -34,9 +34,9 @@ pub fn Graph.excluded_among(self, node: Size, among: BitSet) -> BitSet {
 }
 
 // Takes the heaviest node that still fits, until none does.
-pub fn Graph.greedy_choice(self, among: BitSet) -> Choice {
-  var choice = Choice {}, open = copy among
-  for node in among.list().sorted_by(node => -@weights[node]) {
+pub fn Graph.greedy_choice(self) -> Choice {
+  var choice = Choice {}, open = @all_nodes()
+  for node in open.list().sorted_by(node => -@weights[node]) {
     if not open.has(node) { continue }
     choice.add(self, node)
     open.remove_all(@excluded[node])
@@ -44,3 +44,39 @@ pub fn Graph.greedy_choice(self, among: BitSet) -> Choice {
 
   choice
 }
+
+// Splits the nodes into sets that have no rivals in each other, with the smallest first.
+pub fn Graph.connected_parts(self, among: BitSet) -> List<BitSet> {
+  var parts = List<BitSet>(), unseen = copy among
+  while unseen.first_from(0) is some(start) {
+    var part = BitSet.new(), to_visit: List<Size> = [start]
+    unseen.remove(start)
+    while to_visit.pop() is some(node) {
+      part.add(node)
+      found = @excluded_among(node, unseen)
+      unseen.remove_all(found)
+      to_visit += found.list()
+    }
+
+    parts.push(part)
+  }
+
+  parts.sort_by_int(part => part.count())
+  parts
+}
+
+// The graph of just these nodes, each numbered by its position among them.
+pub fn Graph.restricted_to(self, part: BitSet) -> Graph {
+  nodes = part.list()
+  var positions = List<Size>.filled(@size(), 0)
+  for position, node in nodes { positions[node] = position }
+
+  Graph {
+    weights: nodes.map(node => @weights[node]),
+    excluded: nodes.map(node => {
+      BitSet.of(@excluded_among(node, part).list().map(other => positions[other]))
+    }),
+  }
+}
+
+pub fn Graph.all_nodes(self) -> BitSet { BitSet.of(List<Size>.filled_by(@size(), node => node)) }

@@ -1,5 +1,7 @@
-// Small banks for the tests.
+// Small banks and graphs for the tests.
+import random
 import ./bank { Bank, Island, Network, Rupiah, Span }
+import ./rivals { Graph }
 
 pub fn network(
   first: Int,
@@ -24,4 +26,31 @@ pub fn network(
 pub fn bank_of(travel_costs: [Rupiah], networks: [Network], device_cost: Rupiah = 1) -> Bank {
   islands = travel_costs.map(travel_cost => Island { name: "island", travel_cost })
   Bank { islands, networks: copy networks, device_cost }
+}
+
+pub fn random_graph(seed: Int, size: Size) -> Graph {
+  var rng = random.new(seed)
+  top_weight = if rng.chance(0.5) { 3 } else { 50 }
+  var graph = Graph(List.filled_by(size, _ => rng.between(0, top_weight)))
+  density = 0.1 + rng.float() / 2.0
+  for a in 0..size {
+    for b in 0..a {
+      if rng.chance(density) { graph.add_rivals(a, b) }
+    }
+  }
+
+  graph
+}
+
+pub fn has_no_rivals(graph: Graph, nodes: [Size]) -> Bool {
+  nodes.all(a => nodes.count(b => graph.excluded[a].has(b)) == 1)
+}
+
+// Tries every choice among the first `count` nodes that fits beside `chosen`.
+pub fn heaviest_weight(graph: Graph, count: Size, chosen: [Size] = []) -> Int {
+  if count == 0 { return 0 }
+  node = count - 1
+  without = heaviest_weight(graph, node, chosen)
+  if chosen.any(other => graph.excluded[node].has(other)) { return without }
+  max(without, graph.weights[node] + heaviest_weight(graph, node, chosen + [node]))
 }

@@ -7,21 +7,24 @@
 import bitset { BitSet }
 import ./bank { Bank, clash }
 import ./rivals { Graph }
+import ./solver { Solution }
 
 // `options` is the nodes that may be chosen. The islands are numbered first, and then the networks.
 data Savings { graph: Graph, options: BitSet }
 
-pub fn networks_to_keep(bank: Bank) -> List<Size> {
+pub data Proposal { keep: List<Size>, is_cheapest: Bool }
+
+pub fn propose(bank: Bank, steps: Size) -> Proposal {
   require bank.has_countable_costs()
 
   Savings { graph, options } = savings_of(bank)
-  chosen = BitSet.of(graph.greedy_choice(options).nodes)
+  Solution { nodes: chosen, is_heaviest } = solver.solve(graph, options, steps)
   var keep = List<Size>()
   for at, network in bank.networks {
     if chosen.has(network.island) or chosen.has(network_node(bank, at)) { keep.push(at) }
   }
 
-  keep
+  Proposal { keep, is_cheapest: is_heaviest }
 }
 
 fn network_node(bank: Bank, at: Size) -> Size { bank.islands.size + at }
@@ -29,8 +32,7 @@ fn network_node(bank: Bank, at: Size) -> Size { bank.islands.size + at }
 fn savings_of(bank: Bank) -> Savings {
   trips: List<Int> = bank.islands.map(island => Int(island.travel_cost))
   var graph = Graph(trips + bank.networks.map(network => network.devices * bank.device_cost))
-  var options = BitSet.new()
-  _ = options.add_range(0, graph.size())
+  var options = graph.all_nodes()
 
   // A fixed network leaves no choice, for itself or for one that clashes with it.
   fixed = bank.networks.filter(network => network.is_fixed)

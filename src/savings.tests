@@ -1,9 +1,13 @@
+import random
+import ./bank { Network, Rupiah }
 import ./costs
 import ./plan
 import ./samples { bank_of, network }
 
+const plenty = 10_000_000
+
 fn cost_of_plan(bank: Bank) -> Int {
-  costs.bill(bank, plan.decide(bank.networks, networks_to_keep(bank))).total()
+  costs.bill(bank, plan.decide(bank.networks, propose(bank, plenty).keep)).total()
 }
 
 test "on one island, the network with fewer devices changes" {
@@ -34,4 +38,80 @@ test "an island with a clash of its own isn't counted on being skipped" {
     network(8, 9, island: 1),
   ]
   expect cost_of_plan(bank_of([10, 1000], networks)) == 1004
+}
+
+test "two small networks stay in place of one that's larger than either" {
+  networks = [network(0, 7, devices: 5), network(0, 3, devices: 3), network(4, 7, devices: 3)]
+  expect cost_of_plan(bank_of([100], networks)) == 105
+}
+
+// The model below is written from the spec, and shares nothing with the code.
+fn model_clash(a: Network, b: Network) -> Bool {
+  are_apart = a.span.last < b.span.first or b.span.last < a.span.first
+  are_linked = a.zones == [] or b.zones == [] or Set.of(a.zones).has_any(Set.of(b.zones))
+  are_linked and not are_apart
+}
+
+// Tries every set of networks to change, each of which is the bits of a number.
+fn model_least_cost(bank: Bank) -> Int {
+  count = bank.networks.size
+  var clashes = List<Int>(), fixed = 0
+  for i, a in bank.networks {
+    if a.is_fixed { fixed |= 1 << i }
+    for j, b in bank.networks[..i] {
+      if model_clash(a, b) and not (a.is_fixed and b.is_fixed) { clashes.push((1 << i) | (1 << j)) }
+    }
+  }
+
+  var least = Int.max_value()
+  for changed in 0..1 << count {
+    if changed & fixed != 0 or clashes.any(pair => changed & pair == 0) { continue }
+    var cost = 0, visited = Set<Int>()
+    for i, each in bank.networks {
+      if changed & (1 << i) == 0 { continue }
+      cost += each.devices * bank.device_cost
+      if visited.add(each.island) { cost += bank.islands[each.island].travel_cost }
+    }
+
+    least = min(least, cost)
+  }
+
+  least
+}
+
+// Few addresses and zones, so that clashes are common, and small costs, so that ties and zeros are.
+fn random_bank(seed: Int) -> Bank {
+  var rng = random.new(seed)
+  travel_costs = List<Rupiah>.filled_by(rng.between(1, 8), _ => rng.below(15))
+  networks = List.filled_by(rng.between(0, 12), _ => {
+    size = 1 << rng.below(3)
+    first = size * rng.below(4 / size)
+    network(
+      first,
+      first + size - 1,
+      island: rng.below(travel_costs.size),
+      devices: rng.below(8),
+      is_fixed: rng.chance(0.08),
+      zones: List.filled_by(if rng.chance(0.1) { 0 } else { 2 }, _ => rng.below(8)),
+    )
+  })
+
+  bank_of(travel_costs, networks, device_cost: rng.below(4))
+}
+
+test "a small bank gets the cheapest plan that there is" (seed: u32) {
+  for round in 0..10 {
+    bank = random_bank(Int(seed) * 10 + round)
+    expect propose(bank, plenty).is_cheapest and cost_of_plan(bank) == model_least_cost(bank)
+  }
+}
+
+test "wherever the search stops, a plan that's called the cheapest is" (seed: u32) {
+  bank = random_bank(seed)
+  least = model_least_cost(bank)
+  for steps in 0..150 by 3 {
+    proposal = propose(bank, steps)
+    cost = costs.bill(bank, plan.decide(bank.networks, proposal.keep)).total()
+    expect if proposal.is_cheapest { cost == least } else { cost >= least }
+  }
 }
