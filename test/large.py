@@ -1,0 +1,94 @@
+#!/usr/bin/env python3
+"""Runs $PROGRAM on large generated banks, and checks each printed plan against the input."""
+import ipaddress
+import os
+import random
+import re
+import subprocess
+from collections import defaultdict, namedtuple
+
+DEVICE_COST = 150_000
+Network = namedtuple("Network", "island range devices fixed zones")
+
+
+def typical(rng):
+    """Half of the branches kept their router's default range."""
+    if rng.random() < 0.5:
+        addresses = f"192.168.{rng.randrange(4)}.0/24"
+    elif rng.random() < 0.98:
+        addresses = f"10.{rng.randrange(40)}.{rng.randrange(100)}.0/24"
+    else:
+        addresses = f"10.{rng.randrange(40)}.0.0/16"
+    return addresses, rng.random() < 0.005, set(rng.sample(["core", "atm", "cctv"], rng.randint(1, 2)))
+
+
+def tangled(rng):
+    """One range and many small zones, which is too hard for the exact search."""
+    return "192.168.1.0/24", False, {f"z{rng.randrange(2000)}" for _ in range(3)}
+
+
+def clash(a, b):
+    return bool(a.zones & b.zones) and a.range.overlaps(b.range)
+
+
+def run(travel, networks):
+    with open("islands.csv", "w") as file:
+        file.write("island,travel_cost\n")
+        file.writelines(f"I{island},{cost}\n" for island, cost in enumerate(travel))
+    with open("networks.csv", "w") as file:
+        file.write("island,branch,network,range,devices,fixed,zones\n")
+        for at, n in enumerate(networks):
+            fixed = "yes" if n.fixed else "no"
+            file.write(f"I{n.island},B{at},lan,{n.range},{n.devices},{fixed},{' '.join(sorted(n.zones))}\n")
+    command = [os.environ["PROGRAM"], "islands.csv", "networks.csv", f"--device-cost={DEVICE_COST}"]
+    return subprocess.run(command, capture_output=True, text=True)
+
+
+def clashes_among(networks, positions):
+    """Two ranges only overlap if one holds the other, so it's enough to look up each one's supernets."""
+    by_range = defaultdict(list)
+    for at in positions:
+        by_range[networks[at].range].append(at)
+    return {
+        (min(a, b), max(a, b))
+        for a in positions
+        for length in range(networks[a].range.prefixlen + 1)
+        for b in by_range.get(networks[a].range.supernet(new_prefix=length), [])
+        if a != b and clash(networks[a], networks[b])
+    }
+
+
+def check(draw, count, last_line):
+    rng = random.Random(1)
+    travel = [rng.randint(1, 30) * 500_000 for _ in range(300)]
+    networks = []
+    for _ in range(count):
+        addresses, fixed, zones = draw(rng)
+        island = int(len(travel) * rng.random() ** 3)
+        networks.append(Network(island, ipaddress.ip_network(addresses), rng.randint(2, 60), fixed, zones))
+
+    result = run(travel, networks)
+    changed, visited = {}, []
+    for block in result.stdout.split("\n\n"):
+        if heading := re.match(r"I(\d+): one trip", block):
+            visited.append(int(heading[1]))
+            for at, other in re.findall(r"Renumber B(\d+) .*\n +clashes with B(\d+) ", block):
+                assert networks[int(at)].island == visited[-1] and int(at) not in changed
+                changed[int(at)] = int(other)
+
+    for at, other in changed.items():
+        assert not networks[at].fixed and other not in changed and clash(networks[at], networks[other])
+
+    remaining = clashes_among(networks, [at for at in range(count) if at not in changed])
+    reported = re.findall(r"^  B(\d+) .* clashes with B(\d+) ", result.stdout, re.MULTILINE)
+    assert all(networks[a].fixed and networks[b].fixed for a, b in remaining)
+    assert sorted((int(a), int(b)) for a, b in reported) == sorted(remaining)
+    assert result.returncode == (1 if remaining else 0), result.stderr
+
+    assert visited == sorted({networks[at].island for at in changed})
+    total = sum(travel[island] for island in visited) + DEVICE_COST * sum(networks[at].devices for at in changed)
+    assert f"Total:  Rp {total:,}\n{last_line}" in result.stdout, result.stdout[-300:]
+
+
+check(typical, 20_000, "No plan costs less.")
+check(tangled, 2_000, "The search stopped at its limit")
