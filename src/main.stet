@@ -7,7 +7,7 @@ import printf
 import ./bank { Bank, Rupiah }
 import ./inventory
 import ./plan
-import ./report
+import ./report { Report }
 import ./savings
 import ./sheet { Mistakes }
 
@@ -64,20 +64,24 @@ fn run(options: Options) -> Outcome {
   }
 
   proposal = savings.propose(bank, Int(options.search) * 1_000_000)
-  decisions = plan.decide(bank.networks, proposal.keep)
-  unresolved = plan.fixed_clashes(bank.networks)
-  lines = report.lines(bank, decisions, unresolved, proposal.is_cheapest)
-  io.with_stdout(add => for line in lines { add("{line}\n") }) catch e {
+  found = Report {
+    decisions: plan.decide(bank.networks, proposal.keep),
+    unresolved: plan.fixed_clashes(bank.networks),
+    is_cheapest: proposal.is_cheapest,
+  }
+
+  io.with_stdout(add => found.each_line(bank, line => add("{printable(line)}\n"))) catch e {
     complain("the output is incomplete: {e}")
     return :output_lost
   }
 
-  if unresolved.is_empty() { :resolved } else { :unresolved }
+  if found.unresolved.is_empty() { :resolved } else { :unresolved }
 }
 
-fn complain(message: Str) {
-  io.print_error("renumber: {printf.replace_control_chars(message)}")
-}
+fn complain(message: Str) { io.print_error("renumber: {printable(message)}") }
+
+// Names come from a file, and mustn't be able to add a line or drive the terminal.
+fn printable(line: Str) -> Text { printf.replace_control_chars(line) }
 
 fn main() -> u8 {
   options = cli.read<Options>("renumber") catch e { return cli.report(e) }
