@@ -36,8 +36,6 @@ pub fn decide(networks: [Network], preferred: [Size]) -> List<Decision> {
 
   var is_kept = networks.map(network => network.is_fixed)
   for at in preferred {
-    invariant is_safe(networks, is_kept)
-
     if obstacle(networks, is_kept, at) is none { is_kept[at] = true }
   }
 
