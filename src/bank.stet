@@ -38,7 +38,13 @@ pub fn must_communicate(a: Network, b: Network) -> Bool {
   a.zones.is_empty() or b.zones.is_empty() or a.zones.any(zone => b.zones.has(zone))
 }
 
-pub fn clash(a: Network, b: Network) -> Bool { overlap(a.span, b.span) and must_communicate(a, b) }
+pub fn clash(a: Network, b: Network) -> Bool {
+  claim result
+    == (must_communicate(a, b)
+      and any address: i128 { holds(a.span, address) and holds(b.span, address) })
+
+  overlap(a.span, b.span) and must_communicate(a, b)
+}
 
 // Whether the dearest plan's total fits in an Int. Every other sum of costs or devices then does.
 pub fn Bank.has_countable_costs(self) -> Bool {
