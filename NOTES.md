@@ -20,3 +20,20 @@
 5. Nobody renumbers a network for nothing: each change names a clash with a network that stays.
 6. A wildcard mask is never taken for a netmask.
 7. A plan is only called the cheapest if no plan costs less.
+
+## Other rules
+- Two masks are valid both as netmasks and as wildcards. `/0.0.0.0` is always refused.
+  `/255.255.255.255` is read as one host, except after `0.0.0.0`, where it's refused.
+- Ranges that aren't private are accepted, and clash like any others.
+- An IPv4 range overlaps its IPv4-mapped form in `::ffff:0:0/96`. An IPv6 scope, such as `%eth0`,
+  doesn't keep two ranges apart.
+- Two networks of one branch can clash with each other.
+- A network with no devices still takes a trip to renumber.
+- A change's reason is a fixed network if one clashes with it, and otherwise the first in the file
+  that stays.
+- Islands are printed in their file's order, and the branches on each by name.
+- Headings and names are matched whatever their case and the spaces around them. Extra columns and
+  empty rows are ignored. A repeated island, or a repeated network in one branch, is refused.
+- Mistakes in the islands' file are reported before the networks' file is read.
+- A number in a file can be at most 2^56, and renumbering everything must cost less than 2^63.
+- The same files and options always give the same plan.
