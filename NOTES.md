@@ -7,6 +7,8 @@
 - **Two branches that only talk to the data center** still need different addresses, or it can't
   tell them apart. Putting all three in one zone says so. If each branch shares a different zone
   with the data center, their overlap isn't a clash, as is right behind NAT or in separate VRFs.
+- **Does any word mean "every zone"?** Here none does. `all`, `n/a` and `core/atm` are each the name
+  of one zone, so they can hide a clash, and there's only a warning if just one network has it.
 - **Should a wildcard mask stop the run?** The spec says "catching". Here it does, since a plan
   that rests on a guessed range could send someone to the wrong island.
 - **What's a device's effort worth beside a trip?** The user gives one price per device, in rupiah.
@@ -27,6 +29,8 @@
 - Ranges that aren't private are accepted, and clash like any others.
 - An IPv4 range overlaps its IPv4-mapped form in `::ffff:0:0/96`. An IPv6 scope, such as `%eth0`,
   doesn't keep two ranges apart.
+- Zones are separated by any kind of space or line break, a comma, a semicolon or a bar. Characters
+  that can't be seen are ignored. A cell with no letter or digit, such as `-`, means no zone.
 - Two networks of one branch can clash with each other.
 - A network with no devices still takes a trip to renumber.
 - A change's reason is a fixed network if one clashes with it, and otherwise the first in the file

@@ -4,8 +4,6 @@ import ./address_range
 import ./bank { Island, Network }
 import ./sheet { BadRow, Row }
 
-const zone_separators = ascii_set(" \t\r\n,;|")
-
 pub fn read_islands(text: Str) -> List<Island> {
   var islands = List<Island>(), lines = Map<Text, Size>()
   sheet.each_row(text, ["island", "travel_cost"], row => {
@@ -56,15 +54,28 @@ pub fn read_networks(text: Str, islands: [Island]) -> Inventory {
 }
 
 fn read_zones(cell: Str, edit positions: Map<Text, Int>) -> List<Int> {
+  // A dash stands for a blank. As a zone, it would cut its networks off from all the others.
+  if not cell.chars.any(char => unicode.is_letter(char) or unicode.is_digit(char)) { return [] }
+
   var zones = List<Int>()
-  for word in cell.split_in(zone_separators) {
-    name = unicode.name_key(word)
+  for word in unicode.split_where(cell, char => char.is_space() or char is ',' | ';' | '|') {
+    name = zone_key(word)
     if name.is_empty() { continue }
     next = positions.size
     zones.push_unique(positions.get_or_insert(name, next))
   }
 
   zones
+}
+
+// Pasted text can bring characters that don't show, such as a zero-width space.
+fn zone_key(word: Str) -> Text {
+  var visible = ""
+  for char in word.chars {
+    if not unicode.is_default_ignorable(char) { visible.push_char(char) }
+  }
+
+  unicode.name_key(visible)
 }
 
 fn refuse_repeat<K: Key + Copy + Owned>(edit lines: Map<K, Size>, key: K, row: Row, column: Str) {

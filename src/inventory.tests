@@ -53,6 +53,35 @@ test "zones are matched whatever their case and separator, and a lone one is fou
   expect inventory.lone_zones() == ["coer"]
 }
 
+// The names of the zones that a network with this cell is in.
+fn zones_in(cell: Str) -> List<Text> {
+  inventory = read_networks("{header}Jawa,Solo,a,10.0.0.0/8,1,no,\"{cell}\"\n", two_islands())
+  inventory.networks[0].zones.map(zone => inventory.zones[zone])
+}
+
+// Two zones that were read as one would hide the clashes in both.
+test "any space, line break, comma, semicolon or bar separates two zones" {
+  gap = each(" ", "\t", "\n", "\r", "\r\n", ",", ";", "|", " ,\n")
+  expect zones_in("core{gap}atm") == ["core", "atm"]
+}
+
+test "so do the spaces and line breaks that come with pasted text" {
+  gap = each("\u{a0}", "\u{b}", "\u{c}", "\u{85}", "\u{2009}", "\u{2028}", "\u{3000}")
+  expect zones_in("core{gap}atm") == ["core", "atm"]
+}
+
+test "a character that can't be seen doesn't make another zone" {
+  unseen = each("\u{200b}", "\u{200e}", "\u{ad}", "\u{feff}")
+  expect zones_in("{unseen}co{unseen}re {unseen} atm{unseen}") == ["core", "atm"]
+}
+
+test "a cell with no letter or digit is in no zone, and so must communicate with all" {
+  expect zones_in(each("", " ", "-", "\u{2014}", "*", "?", "- -")) == []
+}
+
+expect zones_in("back-office 7 vlan_2.1") == ["back-office", "7", "vlan_2.1"]
+expect zones_in("7") == ["7"]
+
 test "every bad network is reported, with its line" {
   text = header + """
     Jawa,Solo,a,10.0.0.0/8,1,no,
