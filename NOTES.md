@@ -37,7 +37,8 @@
   that stays.
 - Islands are printed in their file's order, and the branches on each by name.
 - Headings and names are matched whatever their case and the spaces around them. Extra columns and
-  empty rows are ignored. A repeated island, or a repeated network in one branch, is refused.
+  empty rows are ignored. A repeated island, a repeated network in one branch, a repeated column
+  that's read, and a row with more or fewer cells than the header are refused.
 - Mistakes in the islands' file are reported before the networks' file is read.
 - A number in a file can be at most 2^56, and renumbering everything must cost less than 2^63.
 - The same files and options always give the same plan.

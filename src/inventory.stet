@@ -6,7 +6,7 @@ import ./sheet { BadRow, Row }
 
 pub fn read_islands(text: Str) -> List<Island> {
   var islands = List<Island>(), lines = Map<Text, Size>()
-  sheet.each_row(text, ["island", "travel_cost"], row => {
+  sheet.each_row(text, ["island", "travel_cost"], optional: [], row => {
     name = row.name("island")
     refuse_repeat(edit lines, unicode.name_key(name), row, "island")
     islands.push(Island { name, travel_cost: row.number("travel_cost") })
@@ -24,7 +24,8 @@ pub fn read_networks(text: Str, islands: [Island]) -> Inventory {
 
   var networks = List<Network>(), zone_positions = Map<Text, Int>()
   var lines = Map<(Size, Text, Text), Size>()
-  sheet.each_row(text, ["island", "branch", "network", "range", "devices", "fixed"], row => {
+  required = ["island", "branch", "network", "range", "devices", "fixed"]
+  sheet.each_row(text, required, optional: ["zones"], row => {
     island = island_positions.get(unicode.name_key(row.name("island")))
       else fail row.bad_cell("island", "isn't in the list of islands")
     branch = row.name("branch")

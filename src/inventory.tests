@@ -119,3 +119,37 @@ test "every bad island is reported, with its line" {
   ]
   expect mistakes_in(() => { _ = read_islands("") }) == ["1: the header lacks island, travel_cost"]
 }
+
+test "an empty row is ignored, however many cells it has" {
+  empty = each("", "  ", ",", ",,,", "\u{a0}, ")
+  expect read_islands("island,travel_cost\nJawa,0\n{empty}\nFlores,9000000\n") == two_islands()
+}
+
+test "extra columns may share a heading, but one that's read may not" {
+  expect read_islands("note,island,travel_cost,note\na,Jawa,0,b\n,Flores,9000000,\n")
+    == two_islands()
+  expect network_mistakes("Fixed,{header}") == ["1: the header repeats fixed"]
+  expect network_mistakes("\nzones,{header}") == ["2: the header repeats zones"]
+}
+
+test "a row with a cell too many or too few is refused, and the next is still read" {
+  text = header + """
+    Jawa,Solo,a,10.0.0.0/8,1,no,core,atm
+    Jawa,Solo,b,10.0.0.0/8,1,no
+    Jawa,Solo,c,10.0.0.0,1,no,
+    Jawa,Solo,d,lan,1,no,
+    """
+  expect network_mistakes(text) == [
+    `2: a row has a different number of cells than the header`,
+    `3: a row has a different number of cells than the header`,
+    `4: range "10.0.0.0" has no prefix length or netmask`,
+    `5: range "lan" isn't an address range, such as 10.1.0.0/24 or 10.1.0.0/255.255.255.0`,
+  ]
+}
+
+test "a number can be 2^56, and no more" {
+  expect read_islands("island,travel_cost\nJawa,{1 << 56}\n")[0].travel_cost == 1 << 56
+  expect mistakes_in(() => {
+    _ = read_islands("island,travel_cost\nJawa,{(1 << 56) + 1}\n")
+  }) == [`2: travel_cost "72057594037927937" is too large`]
+}

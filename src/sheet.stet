@@ -10,6 +10,16 @@ pub data BadRow { message: Text }
 
 pub type Row { pub readonly line: Size, cells: Map<Text, Text> }
 
+fn Row.new(line: Size, headings: [Text], values: [Text]) -> Row {
+  if values.size != headings.size {
+    fail BadRow { message: "a row has a different number of cells than the header" }
+  }
+
+  var cells = Map<Text, Text>()
+  for at, heading in headings { cells[heading] = values[at] }
+  Row { line, cells }
+}
+
 // The cell without the spaces around it, or "" if the file doesn't have that column.
 pub fn Row.cell(self, column: Str) -> Str { unicode.trim(@cells.get(column) else "") }
 
@@ -42,21 +52,23 @@ pub fn Row.bad_cell(self, column: Str, complaint: Str) -> BadRow {
 }
 
 // Passes each row to `read`. It carries on past a bad row, so that one run shows them all.
-pub fn each_row(text: Str, required_columns: [Str], read: fn(Row) fails BadRow) {
+pub fn each_row(text: Str, required: [Str], optional: [Str], read: fn(Row) fails BadRow) {
   var mistakes = List<Mistake>()
   {
-    var reader = csv.named_reader(text, csv.guess_separator(text))
-    reader.rename_columns(name => unicode.name_key(name))
-    missing = required_columns.filter(column => not reader.names.any(name => name == column))
-    if not missing.is_empty() {
-      fail Mistakes { all: [Mistake { line: 1, message: "the header lacks {missing.join(", ")}" }] }
+    // A named_reader would stop at a short empty row, or at two extra columns with one heading.
+    var reader = csv.reader(text, csv.guess_separator(text))
+    var headings = List<Text>()
+    if reader.next() {
+      headings = reader.row.map(heading => unicode.name_key(heading))
+    }
+
+    check_header(headings, required, optional) catch bad {
+      fail Mistakes { all: [Mistake { line: reader.line, message: bad.message }] }
     }
 
     while reader.next() {
-      if reader.row.all(cell => cell.is_blank()) { continue }
-      var cells = Map<Text, Text>()
-      for at, name in reader.names { cells[name] = reader.row[at] }
-      read(Row { line: reader.line, cells }) catch bad {
+      if reader.row.all(cell => unicode.trim(cell).is_empty()) { continue }
+      read(Row(reader.line, headings, reader.row)) catch bad {
         mistakes.push(Mistake { line: reader.line, message: bad.message })
       }
     }
@@ -65,4 +77,17 @@ pub fn each_row(text: Str, required_columns: [Str], read: fn(Row) fails BadRow) 
   }
 
   if not mistakes.is_empty() { fail Mistakes { all: mistakes } }
+}
+
+fn check_header(headings: [Text], required: [Str], optional: [Str]) {
+  missing = required.filter(column => not headings.any(heading => heading == column))
+  if not missing.is_empty() {
+    fail BadRow { message: "the header lacks {missing.join(", ")}" }
+  }
+
+  for column in required + optional {
+    if headings.count(heading => heading == column) > 1 {
+      fail BadRow { message: "the header repeats {column}" }
+    }
+  }
 }
