@@ -48,6 +48,10 @@ pub fn clash(a: Network, b: Network) -> Bool {
 
 // Whether the dearest plan's total fits in an Int. Every other sum of costs or devices then does.
 pub fn Bank.has_countable_costs(self) -> Bool {
+  spec all_devices = @networks.sum(network => network.devices)
+  spec dearest = @islands.sum(island => island.travel_cost) + all_devices * @device_cost
+  claim result == (all_devices < 1 << 63 and dearest < 1 << 63)
+
   devices = Int.of(@networks.sum(network => i128(network.devices))) else return false
   travel = @islands.sum(island => i128(island.travel_cost))
   travel + i128(devices) * @device_cost <= Int.max_value()
