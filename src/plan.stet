@@ -34,30 +34,72 @@ pub fn decide(networks: [Network], preferred: [Size]) -> List<Decision> {
     }
   }
 
-  var is_kept = networks.map(network => network.is_fixed)
-  for at in preferred {
-    if obstacle(networks, is_kept, at) is none { is_kept[at] = true }
+  // That's the first fixed network that it clashes with, or else the first that stays.
+  claim every i in 0..networks.size {
+    every j in 0..networks.size {
+      if result[i] is :renumber(other) and result[j] is :keep and clash(networks[i], networks[j]) {
+        not is_better_reason(networks, j, other)
+      }
+    }
   }
 
+  is_kept = keep_what_fits(networks, preferred)
   var decisions = List<Decision>()
   for at in 0..networks.size {
-    invariant is_safe(networks, is_kept) and decisions.size == at
+    invariant decisions.size == at
     invariant every i in 0..at { is_kept[i] == (decisions[i] is :keep) }
     invariant every i in 0..at {
-      if decisions[i] is :renumber(other) {
-        other < networks.size and is_kept[other] and clash(networks[i], networks[other])
-      }
+      if decisions[i] is :renumber(other) { is_reason(networks, is_kept, i, other) }
     }
 
     if not is_kept[at] and obstacle(networks, is_kept, at) is some(other) {
       decisions.push(:renumber(other))
     } else {
-      is_kept[at] = true
       decisions.push(:keep)
     }
   }
 
   decisions
+}
+
+fn keep_what_fits(networks: [Network], preferred: [Size]) -> List<Bool> {
+  require preferred.all(at => at < networks.size)
+  claim is_safe(networks, result)
+  claim every at in 0..networks.size { result[at] or is_blocked(networks, result, at) }
+
+  var is_kept = networks.map(network => network.is_fixed)
+  for at in preferred {
+    if fits(networks, is_kept, at) { is_kept[at] = true }
+  }
+
+  for at in 0..networks.size {
+    invariant is_safe(networks, is_kept)
+    invariant every i in 0..at { is_kept[i] or is_blocked(networks, is_kept, i) }
+
+    if not is_kept[at] and fits(networks, is_kept, at) { is_kept[at] = true }
+  }
+
+  is_kept
+}
+
+fn fits(networks: [Network], is_kept: [Bool], at: Size) -> Bool {
+  require is_kept.size == networks.size, at < networks.size
+  claim result == not is_blocked(networks, is_kept, at)
+  claim every i in 0..networks.size {
+    if result and is_kept[i] { not clash(networks[i], networks[at]) }
+  }
+
+  for other, network in networks {
+    if is_kept[other] and clash(networks[at], network) { return false }
+  }
+
+  true
+}
+
+spec fn is_blocked(networks: [Network], is_kept: [Bool], at: Int) -> Bool {
+  is_kept.size == networks.size
+    and 0 <= at < networks.size
+    and any other in 0..networks.size { is_kept[other] and clash(networks[at], networks[other]) }
 }
 
 spec fn is_safe(networks: [Network], is_kept: [Bool]) -> Bool {
@@ -79,17 +121,23 @@ spec fn is_safe(networks: [Network], is_kept: [Bool]) -> Bool {
 fn obstacle(networks: [Network], is_kept: [Bool], at: Size) -> Size? {
   require is_kept.size == networks.size, at < networks.size
   claim if result is some(other) {
-    other < networks.size and is_kept[other] and clash(networks[at], networks[other])
+    is_reason(networks, is_kept, at, other)
   } else {
-    every i in 0..networks.size {
-      if is_kept[i] {
-        not clash(networks[at], networks[i]) and not clash(networks[i], networks[at])
-      }
-    }
+    not is_blocked(networks, is_kept, at)
   }
 
   var found: Size? = none
   for other, network in networks {
+    invariant if found is some(first) {
+      first < other and is_kept[first] and clash(networks[at], networks[first])
+    }
+
+    invariant every i in 0..other {
+      if is_kept[i] and clash(networks[at], networks[i]) {
+        not networks[i].is_fixed and found is some(first) and first <= i
+      }
+    }
+
     if is_kept[other] and clash(networks[at], network) {
       if network.is_fixed { return other }
       if found is none { found = other }
@@ -97,6 +145,25 @@ fn obstacle(networks: [Network], is_kept: [Bool], at: Size) -> Size? {
   }
 
   found
+}
+
+spec fn is_reason(networks: [Network], is_kept: [Bool], at: Int, reason: Int) -> Bool {
+  is_kept.size == networks.size
+    and 0 <= at < networks.size
+    and 0 <= reason < networks.size
+    and is_kept[reason]
+    and clash(networks[at], networks[reason])
+    and every other in 0..networks.size {
+      if is_kept[other] and clash(networks[at], networks[other]) {
+        not is_better_reason(networks, other, reason)
+      }
+    }
+}
+
+spec fn is_better_reason(networks: [Network], a: Int, b: Int) -> Bool {
+  0 <= a < networks.size
+    and 0 <= b < networks.size
+    and if networks[a].is_fixed == networks[b].is_fixed { a < b } else { networks[a].is_fixed }
 }
 
 // Lists the clashes that no plan can resolve.
