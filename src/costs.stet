@@ -23,21 +23,28 @@ pub fn bill(bank: Bank, decisions: [Decision]) -> Bill {
     }
   }
 
-  // An island's travel is paid once if it has work, however much, and otherwise not at all.
-  claim result.travel
-    == range_list(0, bank.islands.size).sum(island => if has_work(bank, decisions, island) {
-      bank.islands[island].travel_cost
-    } else {
-      0
-    })
+  // It lists each of those networks once, in the file's order, and counts their devices.
+  claim every trip in result.trips {
+    trip.networks == work_list(bank, decisions, trip.island)
+      and trip.devices == trip.networks.sum(at => devices_in(bank, at))
+  }
 
-  // Every device that's renumbered is paid for once.
-  claim result.effort
-    == bank.device_cost * range_list(0, decisions.size)
-      .sum(at => if decisions[at] is :keep { 0 } else { bank.networks[at].devices })
+  // Between them, the trips have every renumbered network and device once.
+  claim result.trips.sum(trip => trip.networks.size)
+    == decisions.count(each => each is :renumber(_))
+  claim result.trips.sum(trip => trip.devices) == renumbered_devices(bank, decisions)
+
+  claim result.travel == travel_cost(bank, decisions)
+  claim result.effort == effort_cost(bank, decisions)
 
   var trips = List<Trip>(), travel = 0
   for island in 0..bank.islands.size {
+    invariant trips.sum(trip => trip.devices)
+      == work_before(bank, decisions, island, at => devices_in(bank, at))
+    invariant trips.sum(trip => trip.networks.size) == work_before(bank, decisions, island, _ => 1)
+
+    proof next_island(bank, decisions, island, at => devices_in(bank, at))
+    proof next_island(bank, decisions, island, _ => 1)
     networks = work_on(bank, decisions, island)
     if networks.is_empty() { continue }
     trips.push(Trip { island, networks, devices: networks.sum(at => bank.networks[at].devices) })
@@ -54,6 +61,7 @@ pub fn bill(bank: Bank, decisions: [Decision]) -> Bill {
 
 fn work_on(bank: Bank, decisions: [Decision], island: Size) -> List<Size> {
   require decisions.size == bank.networks.size
+  claim result == work_list(bank, decisions, island)
   claim every at in result { at < decisions.size }
   claim every at in 0..decisions.size { result.has(at) == is_work(bank, decisions, island, at) }
   claim (result.size > 0) == has_work(bank, decisions, island)
@@ -66,13 +74,61 @@ fn work_on(bank: Bank, decisions: [Decision], island: Size) -> List<Size> {
   work
 }
 
-spec fn is_work(bank: Bank, decisions: [Decision], island: Int, at: Int) -> Bool {
+pub spec fn total_cost(bank: Bank, decisions: [Decision]) -> Int {
+  travel_cost(bank, decisions) + effort_cost(bank, decisions)
+}
+
+// An island's travel is paid once if it has work, however much, and otherwise not at all.
+pub spec fn travel_cost(bank: Bank, decisions: [Decision]) -> Int {
+  range_list(0, bank.islands.size).sum(island => if has_work(bank, decisions, island) {
+    bank.islands[island].travel_cost
+  } else {
+    0
+  })
+}
+
+// Every device that's renumbered is paid for once.
+pub spec fn effort_cost(bank: Bank, decisions: [Decision]) -> Int {
+  bank.device_cost * renumbered_devices(bank, decisions)
+}
+
+pub spec fn renumbered_devices(bank: Bank, decisions: [Decision]) -> Int {
+  range_list(0, decisions.size)
+    .sum(at => if decisions[at] is :keep { 0 } else { devices_in(bank, at) })
+}
+
+pub spec fn devices_in(bank: Bank, at: Int) -> Int {
+  if 0 <= at < bank.networks.size { bank.networks[at].devices } else { 0 }
+}
+
+pub spec fn is_work(bank: Bank, decisions: [Decision], island: Int, at: Int) -> Bool {
   0 <= at < decisions.size
     and at < bank.networks.size
     and bank.networks[at].island == island
     and decisions[at] is :renumber(_)
 }
 
-spec fn has_work(bank: Bank, decisions: [Decision], island: Int) -> Bool {
+pub spec fn has_work(bank: Bank, decisions: [Decision], island: Int) -> Bool {
   any at in 0..decisions.size { is_work(bank, decisions, island, at) }
+}
+
+spec fn work_list(bank: Bank, decisions: [Decision], island: Int) -> [Int] {
+  range_list(0, decisions.size).filter(at => is_work(bank, decisions, island, at))
+}
+
+// Adds up `amount` over the networks that are renumbered on the islands before this one.
+spec fn work_before(bank: Bank, decisions: [Decision], island: Int, amount: fn(Int) -> Int) -> Int {
+  require decisions.size == bank.networks.size
+
+  range_list(0, decisions.size).sum(at => {
+    if decisions[at] is :renumber(_) and bank.networks[at].island < island { amount(at) } else { 0 }
+  })
+}
+
+proof fn next_island(bank: Bank, decisions: [Decision], island: Int, amount: fn(Int) -> Int) {
+  require decisions.size == bank.networks.size
+  claim work_before(bank, decisions, island + 1, amount)
+    == work_before(bank, decisions, island, amount) + work_list(bank, decisions, island).sum(amount)
+
+  filter_sum(range_list(0, decisions.size), at => is_work(bank, decisions, island, at), amount)
 }

@@ -175,10 +175,19 @@ pub fn fixed_clashes(networks: [Network]) -> List<Pair> {
     }
   }
 
+  // None is listed twice, since they're in the file's order.
+  claim every j in 0..result.size {
+    every i in 0..j { comes_before(result[i], result[j].first, result[j].second) }
+  }
+
   var pairs = List<Pair>()
   for first, network in networks {
+    invariant every pair in pairs { pair.first < first }
+
     if not network.is_fixed { continue }
     for second in first + 1..networks.size {
+      invariant every pair in pairs { comes_before(pair, first, second) }
+
       if networks[second].is_fixed and clash(network, networks[second]) {
         pairs.push(Pair { first, second })
       }
@@ -193,4 +202,8 @@ spec fn is_fixed_clash(networks: [Network], i: Int, j: Int) -> Bool {
     and networks[i].is_fixed
     and networks[j].is_fixed
     and clash(networks[i], networks[j])
+}
+
+spec fn comes_before(pair: Pair, first: Int, second: Int) -> Bool {
+  pair.first < first or (pair.first == first and pair.second < second)
 }
