@@ -13,8 +13,7 @@ pub fn bill(bank: Bank, decisions: [Decision]) -> Bill {
   require decisions.size == bank.networks.size
 
   // There's one trip to each island that has work, and no other.
-  claim result.trips.map(trip => trip.island)
-    == range_list(0, bank.islands.size).filter(island => has_work(bank, decisions, island))
+  claim result.trips.map(trip => trip.island) == visited_islands(bank, decisions)
 
   // A trip lists just the work on its island.
   claim every trip in result.trips {
@@ -29,13 +28,7 @@ pub fn bill(bank: Bank, decisions: [Decision]) -> Bill {
       and trip.devices == trip.networks.sum(at => devices_in(bank, at))
   }
 
-  // Between them, the trips have every renumbered network and device once.
-  claim result.trips.sum(trip => trip.networks.size)
-    == decisions.count(each => each is :renumber(_))
-  claim result.trips.sum(trip => trip.devices) == renumbered_devices(bank, decisions)
-
-  claim result.travel == travel_cost(bank, decisions)
-  claim result.effort == effort_cost(bank, decisions)
+  claim result.adds_up(bank, decisions)
 
   var trips = List<Trip>(), travel = 0
   for island in 0..bank.islands.size {
@@ -72,6 +65,19 @@ fn work_on(bank: Bank, decisions: [Decision], island: Size) -> List<Size> {
   }
 
   work
+}
+
+// The sums are right, and between them the trips have each renumbered network and device once.
+pub spec fn Bill.adds_up(self, bank: Bank, decisions: [Decision]) -> Bool {
+  @travel == travel_cost(bank, decisions)
+    and @effort == effort_cost(bank, decisions)
+    and @trips.size == visited_islands(bank, decisions).size
+    and @trips.sum(trip => trip.networks.size) == decisions.count(each => each is :renumber(_))
+    and @trips.sum(trip => trip.devices) == renumbered_devices(bank, decisions)
+}
+
+pub spec fn visited_islands(bank: Bank, decisions: [Decision]) -> [Int] {
+  range_list(0, bank.islands.size).filter(island => has_work(bank, decisions, island))
 }
 
 pub spec fn total_cost(bank: Bank, decisions: [Decision]) -> Int {

@@ -6,9 +6,7 @@ import io
 import printf
 import ./bank { Bank, Rupiah }
 import ./inventory
-import ./plan
 import ./report { Report }
-import ./savings
 import ./sheet { Mistakes }
 
 // Finds clashing address ranges, and chooses which networks to renumber at a low cost.
@@ -63,14 +61,8 @@ fn run(options: Options) -> Outcome {
     return :bad_input
   }
 
-  proposal = savings.propose(bank, Int(options.search) * 1_000_000)
-  found = Report {
-    decisions: plan.decide(bank.networks, proposal.keep),
-    unresolved: plan.fixed_clashes(bank.networks),
-    is_cheapest: proposal.is_cheapest,
-  }
-
-  io.with_stdout(add => found.each_line(bank, line => add("{printable(line)}\n"))) catch e {
+  found = Report(bank, Int(options.search) * 1_000_000)
+  io.with_stdout(add => found.each_line(line => add("{printable(line)}\n"))) catch e {
     complain("the output is incomplete: {e}")
     return :output_lost
   }

@@ -8,6 +8,12 @@ pub type Decision = keep | renumber(because_of: Size)
 // Two networks, by their positions.
 pub data Pair { first: Size, second: Size }
 
+// Whether the spec allows a plan: it changes no fixed network, and leaves no clash unless both
+// networks are fixed.
+pub spec fn is_allowed(networks: [Network], decisions: [Decision]) -> Bool {
+  is_safe(networks, decisions.map(decision => decision is :keep))
+}
+
 // Keeps the fixed networks, then each of `preferred` that fits, and then any other that fits.
 pub fn decide(networks: [Network], preferred: [Size]) -> List<Decision> {
   require preferred.all(at => at < networks.size)

@@ -1,20 +1,40 @@
 // Words a plan for the people who will carry it out.
 import unicode
 import ./bank { Bank }
-import ./costs { Bill, Trip }
+import ./costs { Bill, Trip, effort_cost, renumbered_devices, total_cost, travel_cost }
 import ./plan { Decision, Pair }
+import ./savings
 
-pub data Report { decisions: List<Decision>, unresolved: List<Pair>, is_cheapest: Bool }
+// A bank, and all that's printed about it.
+pub type Report {
+  bank: Bank,
+  decisions: List<Decision>,
+  bill: Bill,
+  pub readonly unresolved: List<Pair>,
+  is_cheapest: Bool,
+}
+  claim plan.is_allowed(@bank.networks, @decisions)
+  claim @bill == costs.bill(@bank, @decisions) and @bill.adds_up(@bank, @decisions)
+  claim @unresolved == plan.fixed_clashes(@bank.networks)
+
+pub fn Report.new(take bank: Bank, search_steps: Size) -> Report {
+  claim result.bank == bank
+
+  proposal = savings.propose(bank, search_steps)
+  decisions = plan.decide(bank.networks, proposal.keep)
+  bill = costs.bill(bank, decisions)
+  unresolved = plan.fixed_clashes(bank.networks)
+  Report { bank, decisions, bill, unresolved, is_cheapest: proposal.is_cheapest }
+}
 
 // The lines aren't collected, since a few thousand fixed networks can have millions of clashes.
-pub fn Report.each_line<E>(self, bank: Bank, print: fn(Str) fails E) {
-  bill = costs.bill(bank, @decisions)
-  for trip in bill.trips {
-    for line in trip_lines(bank, @decisions, trip) { print(line) }
+pub fn Report.each_line<E>(self, print: fn(Str) fails E) {
+  for trip in @bill.trips {
+    for line in trip_lines(@bank, @decisions, trip) { print(line) }
     print("")
   }
 
-  if bill.trips.is_empty() {
+  if @bill.trips.is_empty() {
     print("No network is to be renumbered.")
     print("")
   }
@@ -22,13 +42,13 @@ pub fn Report.each_line<E>(self, bank: Bank, print: fn(Str) fails E) {
   if not @unresolved.is_empty() {
     print("UNRESOLVED: {@unresolved.size.with_noun("clash", "clashes")} between fixed networks")
     for pair in @unresolved {
-      print("  {located(bank, pair.first)} clashes with {located(bank, pair.second)}")
+      print("  {located(@bank, pair.first)} clashes with {located(@bank, pair.second)}")
     }
 
     print("")
   }
 
-  for line in total_lines(bill) { print(line) }
+  for line in @total_lines() { print(line) }
   if @is_cheapest {
     print("No plan costs less.")
   } else {
@@ -52,14 +72,37 @@ fn trip_lines(bank: Bank, decisions: [Decision], trip: Trip) -> List<Text> {
   lines
 }
 
-fn total_lines(bill: Bill) -> List<Text> {
-  devices = bill.trips.sum(trip => trip.devices).with_noun("device")
-  networks = bill.trips.sum(trip => trip.networks.size).with_noun("network")
+fn Report.total_lines(self) -> List<Text> {
+  spec visited = costs.visited_islands(@bank, @decisions).size
+  spec changed = @decisions.count(decision => decision is :renumber(_))
+
+  // Each figure is right for the plan.
+  claim result.size == 3
+  claim result[0]
+    == "Travel: Rp "
+      + decimal_with_commas(travel_cost(@bank, @decisions))
+      + " for "
+      + counted(visited, "trip")
+  claim result[1]
+    == "Effort: Rp "
+      + decimal_with_commas(effort_cost(@bank, @decisions))
+      + " for "
+      + counted(renumbered_devices(@bank, @decisions), "device")
+      + " in "
+      + counted(changed, "network")
+  claim result[2] == "Total:  Rp " + decimal_with_commas(total_cost(@bank, @decisions))
+
+  devices = @bill.trips.sum(trip => trip.devices).with_noun("device")
+  networks = @bill.trips.sum(trip => trip.networks.size).with_noun("network")
   [
-    "Travel: {rupiah(bill.travel)} for {bill.trips.size.with_noun("trip")}",
-    "Effort: {rupiah(bill.effort)} for {devices} in {networks}",
-    "Total:  {rupiah(bill.total())}",
+    "Travel: {rupiah(@bill.travel)} for {@bill.trips.size.with_noun("trip")}",
+    "Effort: {rupiah(@bill.effort)} for {devices} in {networks}",
+    "Total:  {rupiah(@bill.total())}",
   ]
+}
+
+spec fn counted(count: Int, noun: [u8]) -> [u8] {
+  decimal_with_commas(count) + " " + if count == 1 { noun } else { noun + "s" }
 }
 
 fn named(bank: Bank, at: Size) -> Text {
