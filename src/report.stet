@@ -17,7 +17,8 @@ pub type Report {
   claim @bill == costs.bill(@bank, @decisions) and @bill.adds_up(@bank, @decisions)
   claim @unresolved == plan.fixed_clashes(@bank.networks)
 
-pub fn Report.new(take bank: Bank, search_steps: Size) -> Report {
+// With no clock or fresh random numbers, the same bank and steps always give the same plan.
+pub fn Report.new(take bank: Bank, search_steps: Size) -> Report uses nothing {
   claim result.bank == bank
 
   proposal = savings.propose(bank, search_steps)

@@ -28,6 +28,33 @@ pub fn bank_of(travel_costs: [Rupiah], networks: [Network], device_cost: Rupiah 
   Bank { islands, networks: copy networks, device_cost }
 }
 
+// Few addresses and zones, so that clashes are common, and small costs, so that ties and zeros are.
+pub fn random_bank(seed: Int) -> Bank {
+  var rng = random.new(seed)
+  travel_costs = List<Rupiah>.filled_by(rng.between(1, 8), _ => rng.below(15))
+  networks = List.filled_by(rng.between(0, 12), _ => {
+    size = 1 << rng.below(3)
+    first = size * rng.below(4 / size)
+    network(
+      first,
+      first + size - 1,
+      island: rng.below(travel_costs.size),
+      devices: rng.below(8),
+      is_fixed: rng.chance(0.08),
+      zones: List.filled_by(if rng.chance(0.1) { 0 } else { 2 }, _ => rng.below(8)),
+    )
+  })
+
+  bank_of(travel_costs, networks, device_cost: rng.below(4))
+}
+
+// This is written from the spec, and shares nothing with the code.
+pub fn model_clash(a: Network, b: Network) -> Bool {
+  are_apart = a.span.last < b.span.first or b.span.last < a.span.first
+  are_linked = a.zones == [] or b.zones == [] or Set.of(a.zones).has_any(Set.of(b.zones))
+  are_linked and not are_apart
+}
+
 pub fn random_graph(seed: Int, size: Size) -> Graph {
   var rng = random.new(seed)
   top_weight = if rng.chance(0.5) { 3 } else { 50 }

@@ -1,8 +1,6 @@
-import random
-import ./bank { Network, Rupiah }
 import ./costs
 import ./plan
-import ./samples { bank_of, network }
+import ./samples { bank_of, model_clash, network, random_bank }
 
 const plenty = 10_000_000
 
@@ -45,14 +43,8 @@ test "two small networks stay in place of one that's larger than either" {
   expect cost_of_plan(bank_of([100], networks)) == 105
 }
 
-// The model below is written from the spec, and shares nothing with the code.
-fn model_clash(a: Network, b: Network) -> Bool {
-  are_apart = a.span.last < b.span.first or b.span.last < a.span.first
-  are_linked = a.zones == [] or b.zones == [] or Set.of(a.zones).has_any(Set.of(b.zones))
-  are_linked and not are_apart
-}
-
-// Tries every set of networks to change, each of which is the bits of a number.
+// This model is written from the spec, and shares nothing with the code.
+// It tries every set of networks to change, each of which is the bits of a number.
 fn model_least_cost(bank: Bank) -> Int {
   count = bank.networks.size
   var clashes = List<Int>(), fixed = 0
@@ -77,26 +69,6 @@ fn model_least_cost(bank: Bank) -> Int {
   }
 
   least
-}
-
-// Few addresses and zones, so that clashes are common, and small costs, so that ties and zeros are.
-fn random_bank(seed: Int) -> Bank {
-  var rng = random.new(seed)
-  travel_costs = List<Rupiah>.filled_by(rng.between(1, 8), _ => rng.below(15))
-  networks = List.filled_by(rng.between(0, 12), _ => {
-    size = 1 << rng.below(3)
-    first = size * rng.below(4 / size)
-    network(
-      first,
-      first + size - 1,
-      island: rng.below(travel_costs.size),
-      devices: rng.below(8),
-      is_fixed: rng.chance(0.08),
-      zones: List.filled_by(if rng.chance(0.1) { 0 } else { 2 }, _ => rng.below(8)),
-    )
-  })
-
-  bank_of(travel_costs, networks, device_cost: rng.below(4))
 }
 
 test "a small bank gets the cheapest plan that there is" (seed: u32) {

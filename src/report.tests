@@ -1,0 +1,103 @@
+import random
+import ./bank { Island, Network }
+import ./samples { bank_of, model_clash, network, random_bank }
+
+fn lines_of(report: Report) -> List<Text> {
+  var lines = List<Text>()
+  report.each_line(line => lines.push(line))
+  lines
+}
+
+test "an island's branches are in order of name, whatever their case" {
+  branches = ["Maumere", "ende", "Ruteng", "bajawa", "ENDE", "Ende"]
+  networks = branches.map(branch => Network { ..network(0, 7), branch })
+  lines = lines_of(Report(bank_of([1], networks + [network(0, 7, is_fixed: true)]), 1000))
+  expect lines.filter_map(line => (try line.strip_prefix("  Renumber ")).cut(' ').0)
+    == ["bajawa", "ende", "ENDE", "Ende", "Maumere", "Ruteng"]
+}
+
+const branches_in_order = ["alor", "Bima", "curup", "Dompu"]
+
+// No two names are the same, the islands' aren't in order, and the amounts need commas.
+fn named_bank(seed: Int) -> Bank {
+  Bank { islands, networks, device_cost } = random_bank(seed)
+  var rng = random.new(seed + 1)
+  Bank {
+    islands: List.filled_by(islands.size, at => {
+      Island { name: "Pulau {9 - at}", travel_cost: islands[at].travel_cost * 500 }
+    }),
+    networks: List.filled_by(networks.size, at => {
+      Network { ..networks[at], branch: branches_in_order[rng.below(4)], name: "lan {at}" }
+    }),
+    device_cost: device_cost * 500,
+  }
+}
+
+// The model below takes a plan's decisions, and words them with none of the report's code.
+fn model_count(count: Int, noun: Str) -> Text {
+  if count == 1 { "1 {noun}" } else { "{count} {noun}s" }
+}
+
+fn model_name(each: Network) -> Text { "{each.branch} / {each.name} ({each.range})" }
+
+fn model_place(bank: Bank, each: Network) -> Text {
+  "{model_name(each)} on {bank.islands[each.island].name}"
+}
+
+fn model_unresolved(bank: Bank) -> List<Text> {
+  var lines = List<Text>()
+  for at, a in bank.networks {
+    for b in bank.networks[at + 1..] {
+      if a.is_fixed and b.is_fixed and model_clash(a, b) {
+        lines.push("  {model_place(bank, a)} clashes with {model_place(bank, b)}")
+      }
+    }
+  }
+
+  if lines.is_empty() { return [] }
+  clashes = if lines.size == 1 { "1 clash" } else { "{lines.size} clashes" }
+  lines.insert(0, "UNRESOLVED: {clashes} between fixed networks")
+  lines + [""]
+}
+
+fn model_report(bank: Bank, decisions: [Decision]) -> List<Text> {
+  var lines = List<Text>(), trips = 0, travel = 0, changed = 0, all_devices = 0
+  for position, island in bank.islands {
+    var work = List<Text>(), devices = 0
+    for branch in branches_in_order {
+      for at, each in bank.networks {
+        if each.island != position or each.branch != branch { continue }
+        :renumber(other) = decisions[at] else continue
+        status = if bank.networks[other].is_fixed { "is fixed" } else { "stays" }
+        work.push("  Renumber {model_name(each)}, {model_count(each.devices, "device")}")
+        work.push("    clashes with {model_place(bank, bank.networks[other])}, which {status}")
+        devices += each.devices
+        changed += 1
+      }
+    }
+
+    if work.is_empty() { continue }
+    price = "{model_count(devices, "device")} at Rp {(devices * bank.device_cost).with_commas()}"
+    lines.push("{island.name}: one trip at Rp {island.travel_cost.with_commas()}, {price}")
+    lines += work + [""]
+    trips += 1
+    travel += island.travel_cost
+    all_devices += devices
+  }
+
+  if trips == 0 { lines = ["No network is to be renumbered.", ""] }
+  effort = all_devices * bank.device_cost
+  counts = "{model_count(all_devices, "device")} in {model_count(changed, "network")}"
+  lines + model_unresolved(bank) + [
+    "Travel: Rp {travel.with_commas()} for {model_count(trips, "trip")}",
+    "Effort: Rp {effort.with_commas()} for {counts}",
+    "Total:  Rp {(travel + effort).with_commas()}",
+    "No plan costs less.",
+  ]
+}
+
+test "every line is as a plain model words it" (seed: u32) {
+  bank = named_bank(seed)
+  report = Report(bank, 10_000_000)
+  expect lines_of(report) == model_report(bank, report.decisions)
+}
