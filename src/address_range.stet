@@ -10,24 +10,67 @@ pub type RangeError =
   | wildcard_mask(read_as: Text)
   | host_bits(network: Text)
 
+// The netmasks for the prefix lengths 1 to 32.
+const netmasks: List<Text> = List.filled_by(32, host_bits => {
+  u32((1 << 32) - (1 << host_bits)).be_bytes().map(byte => "{byte}").join(".")
+})
+
+// The wildcard masks for the same lengths. Only the claims use these.
+const wildcard_masks: List<Text> = [
+  "0.0.0.0", "0.0.0.1", "0.0.0.3", "0.0.0.7",
+  "0.0.0.15", "0.0.0.31", "0.0.0.63", "0.0.0.127",
+  "0.0.0.255", "0.0.1.255", "0.0.3.255", "0.0.7.255",
+  "0.0.15.255", "0.0.31.255", "0.0.63.255", "0.0.127.255",
+  "0.0.255.255", "0.1.255.255", "0.3.255.255", "0.7.255.255",
+  "0.15.255.255", "0.31.255.255", "0.63.255.255", "0.127.255.255",
+  "0.255.255.255", "1.255.255.255", "3.255.255.255", "7.255.255.255",
+  "15.255.255.255", "31.255.255.255", "63.255.255.255", "127.255.255.255",
+]
+
 pub fn read_range(text: Str) -> Range {
+  spec written_mask = text.cut('/').1
+
+  // A wildcard mask is refused, whatever Python makes of it. So is a range with no mask.
+  claim if succeeds {
+    written_mask is some(written) and every wildcard in wildcard_masks { written != wildcard }
+  }
+
+  // The last wildcard, for any host, is also the netmask for one. It's refused after 0.0.0.0.
+  claim if text == "0.0.0.0/255.255.255.255" { fails }
+
+  // A range is just what Python read, and has no host bits.
+  claim if succeeds {
+    any IpParser.parse(asked) returned some(answer) {
+      asked == text
+        and result.text == answer.network
+        and answer.address == answer.first
+        and result.span.first == answer.first
+        and result.span.last == answer.last
+    }
+  }
+
+  // A prefix length is accepted, if Python reads the range and finds no host bits.
+  claim if fails and written_mask is some(length) and not length.has('.') {
+    any IpParser.parse(asked) returned answer {
+      asked == text and if answer is some(read) { read.address != read.first } else { true }
+    }
+  }
+
   reading = IpParser.parse(text) else fail RangeError.not_a_range
 
   // ipaddress takes a bare address for one host, which would hide the rest of its network.
   (_, some(mask)) = text.cut('/') else fail RangeError.no_mask
-  if is_wildcard(mask, reading) { fail RangeError.wildcard_mask(reading.network) }
+  if is_wildcard(text, mask) { fail RangeError.wildcard_mask(reading.network) }
   if reading.address != reading.first { fail RangeError.host_bits(reading.network) }
   Range { text: reading.network, span: Span { first: reading.first, last: reading.last } }
 }
 
-// ipaddress silently inverts a mask such as 0.0.0.255, so its netmask differs from what was
-// written. Two masks are valid both ways, with opposite meanings, and it takes both as netmasks.
-// Each is refused where it's likelier to have come from an access list.
-fn is_wildcard(mask: Str, reading: Reading) -> Bool {
-  is_inverted = mask.has('.') and mask != reading.netmask
-  means_one_host = mask == "0.0.0.0"
-  means_any_host = mask == "255.255.255.255" and reading.network == "0.0.0.0/32"
-  is_inverted or means_one_host or means_any_host
+// ipaddress silently inverts a mask such as 0.0.0.255. Two masks are valid both ways, with opposite
+// meanings, and it takes both as netmasks. Each is refused where it's likelier to have come from an
+// access list: 0.0.0.0 always, and 255.255.255.255 where it would mean any host.
+fn is_wildcard(range: Str, mask: Str) -> Bool {
+  is_netmask = netmasks.any(netmask => netmask == mask)
+  (mask.has('.') and not is_netmask) or range == "0.0.0.0/255.255.255.255"
 }
 
 pub fn RangeError.message(self) -> Text {

@@ -13,6 +13,9 @@ test "every netmask is read as its prefix length" {
   expect range.span.last - range.span.first + 1 == size
 }
 
+// The list that the claims use has every wildcard mask.
+expect wildcard_masks == List.filled_by(32, host_bits => dotted((1 << host_bits) - 1))
+
 test "every wildcard mask is caught" {
   length = each(1..=31)
   mask = dotted((1 << (32 - length)) - 1)
@@ -23,6 +26,13 @@ test "every wildcard mask is caught" {
 test "the wildcards for one host and for any, which Python reads as their opposites, are caught" {
   expect read_range("10.1.2.3/0.0.0.0") fails :wildcard_mask("0.0.0.0/0")
   expect read_range("0.0.0.0/255.255.255.255") fails :wildcard_mask("0.0.0.0/32")
+}
+
+test "a wildcard mask has no other spelling that gets through" {
+  mask = each("000.0.0.255", "0.0.0.0xff", "0.255", "255", "0x000000ff", " 0.0.0.255", "::ff")
+  expect read_range("10.0.0.0/{mask}") fails :not_a_range
+  expect read_range("fd00::/{mask}") fails :not_a_range
+  expect read_range("00.0.0.0/255.255.255.255") fails :not_a_range
 }
 
 test "a range that leaves doubt is refused" {

@@ -11,7 +11,7 @@ def position(address):
 
 
 def parse(text: str) -> Reading | None:
-    # Unlike ip_network, this accepts host bits, so that ranges.stet can say what's wrong.
+    # Unlike ip_network, this accepts host bits, so that address_range.stet can say what's wrong.
     try:
         interface = ipaddress.ip_interface(text)
     except ValueError:
@@ -20,7 +20,6 @@ def parse(text: str) -> Reading | None:
     network = interface.network
     return Reading(
         network=str(network),
-        netmask=str(network.netmask),
         address=position(interface.ip),
         first=position(network.network_address),
         last=position(network.broadcast_address),

@@ -3,7 +3,6 @@
 // Addresses are numbered as in IPv6, where IPv4 is ::ffff:0:0/96, less 2^127 so that they all fit.
 pub data Reading {
   network: Text,  // Such as 10.0.0.0/24.
-  netmask: Text,  // Such as 255.255.255.0.
   address: i128,  // The one that was written, which may have host bits set.
   first: i128,
   last: i128,
