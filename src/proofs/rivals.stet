@@ -1,0 +1,59 @@
+// The most that a choice can weigh, for the proofs of the search.
+part of rivals
+
+// A heaviest choice among the open nodes.
+pub spec fn Graph.best_choice(self, open: BitSet) -> [Int] {
+  opaque
+
+  claim @can_choose(result, open)
+
+  @best_of(range_list(0, @weights.size).filter(node => open.has(node)))
+}
+
+pub spec fn Graph.best_weight(self, open: BitSet) -> Int { @total_weight(@best_choice(open)) }
+
+// Tries the last candidate both ways.
+spec fn Graph.best_of(self, candidates: [Int]) -> [Int] {
+  decreases candidates.size
+  claim every node in result { candidates.has(node) }
+  claim @are_compatible(result)
+
+  last = candidates.last() else return []
+  rest = candidates[..candidates.size - 1]
+  without = @best_of(rest)
+  with_last = @best_of(rest.filter(node => not @excludes(last, node))) + [last]
+  if @total_weight(with_last) > @total_weight(without) { with_last } else { without }
+}
+
+pub proof fn none_beats_best(graph: Graph, nodes: [Int], open: BitSet) {
+  require graph.can_choose(nodes, open)
+  claim graph.total_weight(nodes) <= graph.best_weight(open)
+
+  all = range_list(0, graph.weights.size)
+  prove every node in nodes { all[node] == node and all.has(node) }
+  none_beats_best_of(graph, nodes, all.filter(node => open.has(node)))
+  unfold graph.best_choice(open)
+}
+
+proof fn none_beats_best_of(graph: Graph, nodes: [Int], candidates: [Int]) {
+  require graph.are_compatible(nodes)
+  require every node in nodes { graph.has_node(node) and candidates.has(node) }
+  decreases candidates.size
+  claim graph.total_weight(nodes) <= graph.total_weight(graph.best_of(candidates))
+
+  if candidates.last() is some(last) {
+    rest = candidates[..candidates.size - 1]
+    if nodes.find_where(node => node == last) is some(at) {
+      sum_without(nodes, at, node => graph.weight(node))
+      prove every node in nodes.without(at) { node != last and not graph.excludes(last, node) }
+      prove every node in nodes.without(at) { rest.has(node) }
+      none_beats_best_of(
+        graph,
+        nodes.without(at),
+        rest.filter(node => not graph.excludes(last, node)),
+      )
+    } else {
+      none_beats_best_of(graph, nodes, rest)
+    }
+  }
+}
