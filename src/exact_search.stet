@@ -1,4 +1,6 @@
 // Finds a graph's heaviest choice by branch and bound, unless it runs out of steps first.
+part proofs/exact_search
+
 import bitset { BitSet }
 import ./rivals { Choice, Graph }
 
@@ -48,12 +50,18 @@ fn Search.branch(edit self, graph: Graph, part: BitSet, to_beat: Int) -> Choice?
 // Removes from `open` the nodes that can be decided without trying both ways, and returns those of
 // them that are chosen.
 pub fn Search.simplify(edit self, graph: Graph, edit open: BitSet) -> Choice {
+  claim loses_nothing(graph, old open, result, open)
+
   var choice = Choice {}
   while @steps_left > 0 {
+    invariant loses_nothing(graph, old open, choice, open)
+
     before = open.count()
     for node in open.list() {
+      invariant loses_nothing(graph, old open, choice, open)
+
       if open.has(node) and @steps_left > 0 {
-        @simplify_around(graph, node, edit open, edit choice)
+        if @simplify_around(graph, node, edit open) { choice.add(graph, node) }
       }
     }
 
@@ -63,54 +71,147 @@ pub fn Search.simplify(edit self, graph: Graph, edit open: BitSet) -> Choice {
   choice
 }
 
-fn Search.simplify_around(
-  edit self,
-  graph: Graph,
-  node: Size,
-  edit open: BitSet,
-  edit choice: Choice,
-) {
+// The choice and some of the nodes that are `left` make a heaviest choice among `whole`.
+pub spec fn loses_nothing(graph: Graph, whole: BitSet, choice: Choice, left: BitSet) -> Bool {
+  choice.is_valid(graph, whole)
+    and graph.is_within(left, whole)
+    and graph.leaves_open(choice.nodes, left)
+    and graph.best_weight(whole) <= choice.weight + graph.best_weight(left)
+}
+
+// Returns true if the node is chosen.
+fn Search.simplify_around(edit self, graph: Graph, node: Size, edit open: BitSet) -> Bool {
+  proved require open.has(node)
+  claim graph.has_node(node) and graph.is_within(open, old open)
+  claim if result {
+    every other in 0..graph.weights.size { not (open.has(other) and graph.excludes(node, other)) }
+  }
+
+  claim graph.best_weight(old open)
+    <= graph.best_weight(open) + if result { graph.weight(node) } else { 0 }
+
   var near = graph.excluded_among(node, open), rival_weight = 0
-  for rival in near.list() {
+  spec var counted = List<Int>()
+  listed = near.list()
+  prove every j in 0..listed.size {
+    every i in 0..j { listed[i] < listed[j] }
+  }
+
+  for at, rival in listed {
+    invariant open.has(node) and graph.is_within(open, old open)
+    invariant graph.best_weight(old open) <= graph.best_weight(open)
+    invariant every other in 0..graph.weights.size {
+      near.has(other) == (open.has(other) and graph.excludes(node, other))
+    }
+
+    invariant every other in 0..graph.weights.size {
+      if near.has(other) and other != node { counted.has(other) or listed[at..].has(other) }
+    }
+
+    invariant rival_weight == graph.total_weight(counted)
+
     @spend(graph)
     if rival == node { continue }
 
     // A rival that's worth no more, and rules out all that this node does, is never needed.
     if graph.weights[rival] <= graph.weights[node] and graph.excluded[rival].has_all(near) {
+      spec with_rival = open
       open.remove(rival)
       near.remove(rival)
+      proof rival_is_not_needed(graph, node, rival, with_rival, open)
     } else {
       rival_weight += graph.weights[rival]
+      spec counted = counted + [rival]
     }
   }
 
-  if graph.weights[node] >= rival_weight {
-    choice.add(graph, node)
-    open.remove_all(near)
-  }
+  if graph.weights[node] < rival_weight { return false }
+  spec with_near = open
+  open.remove_all(near)
+  proof heavy_node_is_best(graph, node, counted, with_near, open)
+  true
 }
 
 // No choice weighs more than this. It spreads each node's weight over groups of mutual rivals, and
 // a choice can only have one node from each group.
 fn Search.upper_bound(edit self, graph: Graph, part: BitSet) -> Int {
-  var uncovered = copy graph.weights, open = copy part, bound = 0
-  for first in part.list().sorted_by(node => graph.excluded[node].count_shared(part)) {
-    if not open.has(first) { continue }
-    share = uncovered[first]
-    bound += share
+  claim graph.best_weight(part) <= result
 
-    var joinable = graph.excluded_among(first, open), next: Size? = first
-    while next is some(member) {
-      @spend(graph)
-      uncovered[member] -= share
-      if uncovered[member] <= 0 { open.remove(member) }
-      joinable.retain_all(graph.excluded[member])
-      joinable.remove(member)
-      next = joinable.first_from(0)
+  spec best = graph.best_choice(part)
+  var uncovered = copy graph.weights, open = copy part, bound = 0
+  order = part.list().sorted_by(node => graph.excluded[node].count_shared(part))
+  for at, first in order {
+    invariant uncovered.size == graph.weights.size
+    invariant every each in 0..uncovered.size {
+      if open.has(each) { uncovered[each] >= 0 and order[at..].has(each) }
     }
+
+    invariant graph.best_weight(part) <= bound + uncovered_weight(best, uncovered, open)
+
+    if not open.has(first) { continue }
+    bound += @cover_group(graph, first, edit uncovered, edit open, proof_only(best))
   }
 
+  prove every node in best { not open.has(node) }
+  prove uncovered_weight(best, uncovered, open) == 0
   bound
+}
+
+// Finds a group of mutual rivals around `first`, and covers as much of each one's weight as `first`
+// had left. It returns that share. `choice` is any choice, for the claim to speak of.
+fn Search.cover_group(
+  edit self,
+  graph: Graph,
+  first: Size,
+  edit uncovered: List<Int>,
+  edit open: BitSet,
+  choice: ProofOnly<List<Int>>,
+) -> Int {
+  proved require open.has(first) and uncovered.size == graph.weights.size
+  proved require every each in 0..uncovered.size {
+    if open.has(each) { uncovered[each] >= 0 }
+  }
+
+  proved require graph.are_compatible(choice)
+  claim uncovered.size == graph.weights.size and not open.has(first)
+  claim every each in 0..uncovered.size {
+    if open.has(each) { uncovered[each] >= 0 and (old open).has(each) }
+  }
+
+  claim uncovered_weight(choice, old uncovered, old open)
+    <= result + uncovered_weight(choice, uncovered, open)
+
+  share = uncovered[first]
+  var joinable = graph.excluded_among(first, open), next: Size? = first
+  spec var has_chosen_member = false
+  while next is some(member) {
+    invariant uncovered.size == graph.weights.size and graph.is_within(joinable, open)
+    invariant every each in 0..uncovered.size {
+      if open.has(each) { uncovered[each] >= 0 and (old open).has(each) }
+    }
+
+    invariant if next is some(each) { joinable.has(each) }
+    invariant if open.has(first) { next == first and uncovered[first] == share }
+    invariant if has_chosen_member {
+      every each in choice { not (graph.has_node(each) and joinable.has(each)) }
+    }
+
+    invariant uncovered_weight(choice, old uncovered, old open)
+      <= uncovered_weight(choice, uncovered, open) + if has_chosen_member { share } else { 0 }
+
+    spec was_uncovered = uncovered
+    spec was_open = open
+    @spend(graph)
+    uncovered[member] -= share
+    if uncovered[member] <= 0 { open.remove(member) }
+    proof one_is_covered(graph, choice, member, share, was_uncovered, was_open, uncovered, open)
+    spec has_chosen_member = has_chosen_member or choice.has(member)
+    joinable.retain_all(graph.excluded[member])
+    joinable.remove(member)
+    next = joinable.first_from(0)
+  }
+
+  share
 }
 
 // Pays for one operation on a set of nodes, which takes longer in a larger graph.

@@ -57,3 +57,34 @@ proof fn none_beats_best_of(graph: Graph, nodes: [Int], candidates: [Int]) {
     }
   }
 }
+
+// Any test splits a choice into two, whose weights add up to its own.
+pub proof fn split_choice(graph: Graph, nodes: [Int], test_node: fn(Int) -> Bool) {
+  spec passed = nodes.filter(test_node)
+  spec others = nodes.filter(node => not test_node(node))
+
+  require graph.are_compatible(nodes)
+
+  claim graph.are_compatible(passed) and graph.are_compatible(others)
+  claim graph.total_weight(nodes) == graph.total_weight(passed) + graph.total_weight(others)
+
+  filter_sum(nodes, test_node, node => graph.weight(node))
+}
+
+pub proof fn subset_is_lighter(graph: Graph, nodes: [Int], more: [Int]) {
+  require graph.are_compatible(nodes)
+  require every node in nodes { graph.has_node(node) and more.has(node) }
+  decreases more.size
+  claim graph.total_weight(nodes) <= graph.total_weight(more)
+
+  if more.last() is some(last) {
+    rest = more[..more.size - 1]
+    if nodes.find_where(node => node == last) is some(at) {
+      sum_without(nodes, at, node => graph.weight(node))
+      prove every node in nodes.without(at) { node != last }
+      subset_is_lighter(graph, nodes.without(at), rest)
+    } else {
+      subset_is_lighter(graph, nodes, rest)
+    }
+  }
+}

@@ -1,0 +1,93 @@
+// Why the search's shortcuts never lose the heaviest choice.
+part of exact_search
+
+// A choice that has the rival can have the node in its place.
+proof fn rival_is_not_needed(graph: Graph, node: Size, rival: Size, open: BitSet, left: BitSet) {
+  require open.has(node) and node != rival and graph.excludes(node, rival)
+  require graph.weight(rival) <= graph.weight(node)
+  require every other in 0..graph.weights.size {
+    if open.has(other) and graph.excludes(node, other) { graph.excludes(rival, other) }
+  }
+
+  require every other in 0..graph.weights.size {
+    left.has(other) == (open.has(other) and other != rival)
+  }
+
+  claim graph.best_weight(open) <= graph.best_weight(left)
+
+  best = graph.best_choice(open)
+  if best.find_where(each => each == rival) is some(at) {
+    prove every i in 0..best.size {
+      i == at or (best[i] != rival and not graph.excludes(node, best[i]))
+    }
+
+    sum_with(best, at, node, each => graph.weight(each))
+    rivals.none_beats_best(graph, best.with_item_at(at, node), left)
+  } else {
+    rivals.none_beats_best(graph, best, left)
+  }
+}
+
+// A choice can have the node in place of all of its rivals, which are among `counted`.
+proof fn heavy_node_is_best(graph: Graph, node: Size, counted: [Int], open: BitSet, left: BitSet) {
+  require graph.has_node(node) and graph.total_weight(counted) <= graph.weight(node)
+  require every other in 0..graph.weights.size {
+    if open.has(other) and graph.excludes(node, other) { other == node or counted.has(other) }
+  }
+
+  require every other in 0..graph.weights.size {
+    left.has(other) == (open.has(other) and not graph.excludes(node, other))
+  }
+
+  claim graph.best_weight(open) <= graph.weight(node) + graph.best_weight(left)
+
+  best = graph.best_choice(open)
+  if best.find_where(each => each == node) is some(at) {
+    sum_without(best, at, each => graph.weight(each))
+    rivals.none_beats_best(graph, best.without(at), left)
+  } else {
+    rivals.split_choice(graph, best, each => graph.excludes(node, each))
+    rivals.subset_is_lighter(graph, best.filter(each => graph.excludes(node, each)), counted)
+    rivals.none_beats_best(graph, best.filter(each => not graph.excludes(node, each)), left)
+  }
+}
+
+spec fn uncovered_weight(nodes: [Int], uncovered: [Int], open: BitSet) -> Int {
+  nodes.sum(node => left_to_cover(node, uncovered, open))
+}
+
+spec fn left_to_cover(node: Int, uncovered: [Int], open: BitSet) -> Int {
+  if 0 <= node < uncovered.size and node < 1 << 56 and open.has(node) { uncovered[node] } else { 0 }
+}
+
+// Covering a share of one node takes at most that from a choice, and nothing if it lacks the node.
+proof fn one_is_covered(
+  graph: Graph,
+  choice: [Int],
+  member: Size,
+  share: Int,
+  was_uncovered: [Int],
+  was_open: BitSet,
+  uncovered: [Int],
+  open: BitSet,
+) {
+  require graph.are_compatible(choice) and graph.has_node(member)
+  require every node in choice {
+    node == member
+      or left_to_cover(node, was_uncovered, was_open) == left_to_cover(node, uncovered, open)
+  }
+
+  require left_to_cover(member, was_uncovered, was_open)
+    <= left_to_cover(member, uncovered, open) + share
+  claim uncovered_weight(choice, was_uncovered, was_open)
+    <= uncovered_weight(choice, uncovered, open) + if choice.has(member) { share } else { 0 }
+
+  if choice.find_where(node => node == member) is some(at) {
+    sum_differs_at(
+      choice,
+      at,
+      node => left_to_cover(node, was_uncovered, was_open),
+      node => left_to_cover(node, uncovered, open),
+    )
+  }
+}
