@@ -12,21 +12,39 @@ pub fn Search.new(steps: Int) -> Search { Search { steps_left: steps } }
 // Returns the heaviest choice among `open`, or none if it doesn't outweigh `to_beat`. Once the
 // search is cut short, a choice still outweighs `to_beat`, but a better one may have been missed.
 pub fn Search.heaviest(edit self, graph: Graph, take open: BitSet, to_beat: Int) -> Choice? {
+  claim if result is some(best) { best.is_valid(graph, old open) and best.weight > to_beat }
+  claim @is_cut_short or graph.best_weight(old open) <= (result?.weight else to_beat)
+  claim if old @is_cut_short { @is_cut_short }
+
   if @steps_left <= 0 and not open.is_empty() {
     @is_cut_short = true
     return none
   }
 
+  spec whole = open
   var choice = @simplify(graph, edit open)
   parts = graph.connected_parts(open)
-  bounds = parts.map(part => @upper_bound(graph, part))
+  bounds = @upper_bounds(graph, parts)
+  proof rivals.parts_add_up(graph, graph.best_choice(open), parts)
   var hoped_for = bounds.sum()
+  prove graph.best_weights(parts[0..]) <= bounds[0..].sum()
   if choice.weight + hoped_for <= to_beat { return none }
 
   for at, part in parts {
+    invariant hoped_for == bounds[at..].sum() and choice.weight + hoped_for > to_beat
+    invariant choice.is_valid(graph, whole)
+    invariant every later in at..parts.size { graph.leaves_open(choice.nodes, parts[later]) }
+    invariant @is_cut_short
+      or graph.best_weight(whole) <= choice.weight + graph.best_weights(parts[at..])
+    invariant if old @is_cut_short { @is_cut_short }
+
     hoped_for -= bounds[at]
+    prove graph.best_weights(parts[at + 1..]) <= bounds[at + 1..].sum()
+    prove graph.best_weights(parts[at..])
+      == graph.best_weight(part) + graph.best_weights(parts[at + 1..])
     found = try @branch(graph, part, to_beat - choice.weight - hoped_for)
-    for node in found.nodes { choice.add(graph, node) }
+    proof rivals.next_part_fits(graph, whole, parts, at, choice.nodes, found.nodes)
+    choice.add_all(found)
   }
 
   choice
@@ -34,16 +52,23 @@ pub fn Search.heaviest(edit self, graph: Graph, take open: BitSet, to_beat: Int)
 
 // Tries the node that has the most rivals both ways.
 fn Search.branch(edit self, graph: Graph, part: BitSet, to_beat: Int) -> Choice? {
+  claim if result is some(best) { best.is_valid(graph, part) and best.weight > to_beat }
+  claim @is_cut_short or graph.best_weight(part) <= (result?.weight else to_beat)
+  claim if old @is_cut_short { @is_cut_short }
+
   node = part.list().max_by(node => graph.excluded[node].count_shared(part))
     else panic("a connected part has a node")
 
   var compatible = copy part
   compatible.remove_all(graph.excluded[node])
+  spec beside_node = compatible
   var with_node = @heaviest(graph, compatible, to_beat - graph.weights[node])
   if edit with_node is some(choice) { choice.add(graph, node) }
+  prove if with_node is some(best) { best.is_valid(graph, part) }
 
   var others = copy part
   others.remove(node)
+  proof is_in_or_out(graph, node, part, beside_node, others)
   @heaviest(graph, others, with_node?.weight else to_beat) else with_node
 }
 
@@ -130,6 +155,15 @@ fn Search.simplify_around(edit self, graph: Graph, node: Size, edit open: BitSet
   open.remove_all(near)
   proof heavy_node_is_best(graph, node, counted, with_near, open)
   true
+}
+
+fn Search.upper_bounds(edit self, graph: Graph, parts: [BitSet]) -> List<Int> {
+  claim result.size == parts.size
+  claim every at in 0..=parts.size { graph.best_weights(parts[at..]) <= result[at..].sum() }
+
+  bounds = parts.map(part => @upper_bound(graph, part))
+  prove every at in 0..parts.size { graph.best_weight(parts[at]) <= bounds[at] }
+  bounds
 }
 
 // No choice weighs more than this. It spreads each node's weight over groups of mutual rivals, and

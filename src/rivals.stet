@@ -52,6 +52,11 @@ pub fn Choice.add(edit self, graph: Graph, node: Size) {
   @weight += graph.weights[node]
 }
 
+pub fn Choice.add_all(edit self, more: Choice) {
+  @nodes += more.nodes
+  @weight += more.weight
+}
+
 // The total of the weights has to fit in an Int.
 pub fn Graph.new(take weights: List<Int>) -> Graph {
   proved require every weight in weights { weight >= 0 }

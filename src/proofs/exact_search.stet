@@ -1,6 +1,26 @@
 // Why the search's shortcuts never lose the heaviest choice.
 part of exact_search
 
+// The heaviest choice either has the node or doesn't.
+proof fn is_in_or_out(graph: Graph, node: Size, open: BitSet, compatible: BitSet, others: BitSet) {
+  require graph.has_node(node)
+  require every each in 0..graph.weights.size {
+    compatible.has(each) == (open.has(each) and not graph.excludes(node, each))
+      and others.has(each) == (open.has(each) and each != node)
+  }
+
+  claim graph.best_weight(open)
+    <= max(graph.weight(node) + graph.best_weight(compatible), graph.best_weight(others))
+
+  best = graph.best_choice(open)
+  if best.find_where(each => each == node) is some(at) {
+    sum_without(best, at, each => graph.weight(each))
+    rivals.none_beats_best(graph, best.without(at), compatible)
+  } else {
+    rivals.none_beats_best(graph, best, others)
+  }
+}
+
 // A choice that has the rival can have the node in its place.
 proof fn rival_is_not_needed(graph: Graph, node: Size, rival: Size, open: BitSet, left: BitSet) {
   require open.has(node) and node != rival and graph.excludes(node, rival)

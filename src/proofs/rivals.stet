@@ -12,6 +12,10 @@ pub spec fn Graph.best_choice(self, open: BitSet) -> [Int] {
 
 pub spec fn Graph.best_weight(self, open: BitSet) -> Int { @total_weight(@best_choice(open)) }
 
+pub spec fn Graph.best_weights(self, parts: [BitSet]) -> Int {
+  parts.sum(part => @best_weight(part))
+}
+
 // Tries the last candidate both ways.
 spec fn Graph.best_of(self, candidates: [Int]) -> [Int] {
   decreases candidates.size
@@ -87,4 +91,40 @@ pub proof fn subset_is_lighter(graph: Graph, nodes: [Int], more: [Int]) {
       subset_is_lighter(graph, nodes, rest)
     }
   }
+}
+
+// A choice weighs no more than the heaviest choices of the parts that hold its nodes.
+pub proof fn parts_add_up(graph: Graph, nodes: [Int], parts: [BitSet]) {
+  require graph.are_compatible(nodes)
+  require every node in nodes { graph.has_node(node) and is_in_any(parts, node) }
+  decreases parts.size
+  claim graph.total_weight(nodes) <= graph.best_weights(parts)
+
+  if parts.last() is some(last) {
+    split_choice(graph, nodes, node => graph.has_node(node) and last.has(node))
+    none_beats_best(graph, nodes.filter(node => graph.has_node(node) and last.has(node)), last)
+    parts_add_up(
+      graph,
+      nodes.filter(node => not (graph.has_node(node) and last.has(node))),
+      parts[..parts.size - 1],
+    )
+  }
+}
+
+// What's found in one part can join what was chosen before it, and rules out nothing in a later
+// one.
+pub proof fn next_part_fits(
+  graph: Graph,
+  whole: BitSet,
+  parts: [BitSet],
+  at: Size,
+  chosen: [Int],
+  found: [Int],
+) {
+  require at < parts.size and graph.are_all_apart(parts) and graph.is_within(parts[at], whole)
+  require graph.can_choose(chosen, whole) and graph.can_choose(found, parts[at])
+  require every later in at..parts.size { graph.leaves_open(chosen, parts[later]) }
+  claim graph.can_choose(chosen + found, whole)
+  claim graph.total_weight(chosen + found) == graph.total_weight(chosen) + graph.total_weight(found)
+  claim every later in at + 1..parts.size { graph.leaves_open(chosen + found, parts[later]) }
 }
