@@ -18,7 +18,8 @@ pub fn propose(bank: Bank, steps: Size) -> Proposal {
   require bank.has_countable_costs()
 
   Savings { graph, options } = savings_of(bank)
-  Solution { nodes: chosen, is_heaviest } = solver.solve(graph, options, steps)
+  Solution { nodes, is_heaviest } = solver.solve(graph, options, steps)
+  chosen = BitSet.of(nodes)
   var keep = List<Size>()
   for at, network in bank.networks {
     if chosen.has(network.island) or chosen.has(network_node(bank, at)) { keep.push(at) }

@@ -6,7 +6,7 @@ test "the parts' choices add up to the heaviest among the open nodes" (seed: u32
   for node in 18..22 { open.remove(node) }
 
   solution = solve(graph, open, 10_000_000)
-  nodes = solution.nodes.list()
-  expect solution.is_heaviest and has_no_rivals(graph, nodes) and open.has_all(solution.nodes)
+  nodes = solution.nodes
+  expect solution.is_heaviest and has_no_rivals(graph, nodes) and open.has_all(BitSet.of(nodes))
   expect nodes.sum(node => graph.weights[node]) == heaviest_weight(graph, 18)
 }

@@ -128,3 +128,52 @@ pub proof fn next_part_fits(
   claim graph.total_weight(chosen + found) == graph.total_weight(chosen) + graph.total_weight(found)
   claim every later in at + 1..parts.size { graph.leaves_open(chosen + found, parts[later]) }
 }
+
+pub proof fn copy_loses_nothing(
+  graph: Graph,
+  part: BitSet,
+  originals: [Int],
+  small: Graph,
+  all: BitSet,
+) {
+  require small.is_copy_of(graph, originals)
+  require every node in 0..graph.weights.size { not part.has(node) or originals.has(node) }
+  require every node in 0..small.weights.size { all.has(node) }
+  claim graph.best_weight(part) <= small.best_weight(all)
+
+  best = graph.best_choice(part)
+  copied = best.map(node => position_of(originals, node))
+  prove every i in 0..best.size {
+    small.has_node(copied[i]) and originals[copied[i]] == best[i]
+  }
+
+  prove every i in 0..best.size { small.weight(copied[i]) == graph.weight(best[i]) }
+  prove small.total_weight(copied) == graph.total_weight(best)
+  none_beats_best(small, copied, all)
+}
+
+spec fn position_of(nodes: [Int], node: Int) -> Int {
+  claim if nodes.has(node) { 0 <= result < nodes.size and nodes[result] == node }
+
+  nodes.find_where(each => each == node) else nodes.size
+}
+
+pub proof fn copied_choice_maps_back(
+  graph: Graph,
+  part: BitSet,
+  originals: [Int],
+  small: Graph,
+  copied: [Int],
+  nodes: [Int],
+) {
+  require small.is_copy_of(graph, originals) and graph.are_among(originals, part)
+  require small.are_compatible(copied) and nodes.size == copied.size
+  require every i in 0..nodes.size {
+    small.has_node(copied[i]) and nodes[i] == originals[copied[i]]
+  }
+
+  claim graph.can_choose(nodes, part)
+  claim graph.total_weight(nodes) == small.total_weight(copied)
+
+  prove every i in 0..nodes.size { small.weight(copied[i]) == graph.weight(nodes[i]) }
+}
