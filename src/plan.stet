@@ -49,6 +49,11 @@ pub fn decide(networks: [Network], preferred: [Size]) -> List<Decision> {
     }
   }
 
+  // A proposal that breaks no rule is followed.
+  claim if can_all_stay(networks, preferred) {
+    every at in preferred { result[at] is :keep }
+  }
+
   is_kept = keep_what_fits(networks, preferred)
   var decisions = List<Decision>()
   for at in 0..networks.size {
@@ -68,18 +73,45 @@ pub fn decide(networks: [Network], preferred: [Size]) -> List<Decision> {
   decisions
 }
 
+// These networks don't clash with each other or with a fixed one, unless both are fixed.
+pub spec fn can_all_stay(networks: [Network], proposed: [Int]) -> Bool {
+  every i in 0..networks.size {
+    every j in 0..networks.size {
+      if i != j and proposed.has(i) and (proposed.has(j) or networks[j].is_fixed) {
+        not clash(networks[i], networks[j]) or (networks[i].is_fixed and networks[j].is_fixed)
+      }
+    }
+  }
+}
+
 fn keep_what_fits(networks: [Network], preferred: [Size]) -> List<Bool> {
   require preferred.all(at => at < networks.size)
   claim is_safe(networks, result)
   claim every at in 0..networks.size { result[at] or is_blocked(networks, result, at) }
+  claim if can_all_stay(networks, preferred) {
+    every at in preferred { result[at] }
+  }
 
   var is_kept = networks.map(network => network.is_fixed)
-  for at in preferred {
+  for done, at in preferred {
+    invariant is_safe(networks, is_kept)
+    invariant every i in 0..networks.size {
+      not is_kept[i] or networks[i].is_fixed or preferred.has(i)
+    }
+
+    invariant if can_all_stay(networks, preferred) {
+      every i in 0..done { is_kept[preferred[i]] }
+    }
+
     if fits(networks, is_kept, at) { is_kept[at] = true }
   }
 
   for at in 0..networks.size {
     invariant is_safe(networks, is_kept)
+    invariant if can_all_stay(networks, preferred) {
+      every i in preferred { is_kept[i] }
+    }
+
     invariant every i in 0..at { is_kept[i] or is_blocked(networks, is_kept, i) }
 
     if not is_kept[at] and fits(networks, is_kept, at) { is_kept[at] = true }

@@ -4,6 +4,8 @@
 // island saves its trip. Each of those is a node in one graph. Two networks are rivals if they
 // clash, and skipping an island has all the rivals of the networks on it. The heaviest choice of
 // nodes with no rivals among them is then the cheapest plan.
+part proofs/savings
+
 import bitset { BitSet }
 import ./bank { Bank, clash }
 import ./rivals { Graph }
@@ -31,37 +33,91 @@ pub fn propose(bank: Bank, steps: Size) -> Proposal {
 fn network_node(bank: Bank, at: Size) -> Size { bank.islands.size + at }
 
 fn savings_of(bank: Bank) -> Savings {
-  trips: List<Int> = bank.islands.map(island => Int(island.travel_cost))
-  var graph = Graph(trips + bank.networks.map(network => network.devices * bank.device_cost))
-  var options = graph.all_nodes()
+  claim result.describes(bank)
 
-  // A fixed network leaves no choice, for itself or for one that clashes with it.
+  trips: List<Int> = bank.islands.map(island => Int(island.travel_cost))
+  graph = Graph(trips + bank.networks.map(network => network.devices * bank.device_cost))
+  var options = graph.all_nodes()
+  undecided = remove_settled(bank, edit options)
+
+  var savings = Savings { graph, options }
+  for count, a in undecided {
+    invariant savings.invents_nothing(bank)
+    invariant every i in 0..count {
+      every j in 0..i { savings.shows(bank, undecided[i], undecided[j]) }
+    }
+
+    for done, b in undecided[..count] {
+      invariant savings.invents_nothing(bank)
+      invariant every i in 0..count {
+        every j in 0..i { savings.shows(bank, undecided[i], undecided[j]) }
+      }
+
+      invariant every j in 0..done { savings.shows(bank, a, undecided[j]) }
+
+      if clash(bank.networks[a], bank.networks[b]) { savings.add_clash(bank, a, b) }
+    }
+  }
+
+  proof all_clashes_are_shown(bank, savings, undecided)
+  savings
+}
+
+// A fixed network leaves no choice, for itself or for one that clashes with it. This removes their
+// nodes, and returns the other networks.
+fn remove_settled(bank: Bank, edit options: BitSet) -> List<Size> {
+  claim every node in 0..node_count(bank) {
+    options.has(node) == ((old options).has(node) and not is_settled(bank, node))
+  }
+
+  claim every at in result { is_undecided(bank, at) }
+  claim every at in 0..bank.networks.size { not is_undecided(bank, at) or result.has(at) }
+  claim every j in 0..result.size {
+    every i in 0..j { result[i] < result[j] }
+  }
+
   fixed = bank.networks.filter(network => network.is_fixed)
   var undecided = List<Size>()
   for at, network in bank.networks {
+    invariant every node in 0..node_count(bank) {
+      options.has(node)
+        == ((old options).has(node) and not any i in 0..at { settles(bank, i, node) })
+    }
+
+    invariant every i in undecided { i < at and is_undecided(bank, i) }
+    invariant every i in 0..at { not is_undecided(bank, i) or undecided.has(i) }
+
     if network.is_fixed {
       options.remove(network_node(bank, at))
     } else if fixed.any(other => clash(network, other)) {
+      prove must_change(bank, at)
       options.remove(network_node(bank, at))
       options.remove(network.island)
     } else {
+      prove not must_change(bank, at)
       undecided.push(at)
     }
   }
 
-  for count, a in undecided {
-    for b in undecided[..count] {
-      if not clash(bank.networks[a], bank.networks[b]) { continue }
-      island_a = bank.networks[a].island
-      island_b = bank.networks[b].island
-      for node_a in [island_a, network_node(bank, a)] {
-        for node_b in [island_b, network_node(bank, b)] { graph.add_rivals(node_a, node_b) }
-      }
+  undecided
+}
 
-      // A clash within an island takes a trip, whichever network changes.
-      if island_a == island_b { options.remove(island_a) }
-    }
+fn Savings.add_clash(edit self, bank: Bank, a: Size, b: Size) {
+  proved require @invents_nothing(bank) and is_open_clash(bank, a, b)
+  claim @invents_nothing(bank) and @shows(bank, a, b)
+  claim every i in 0..bank.networks.size {
+    every j in 0..bank.networks.size { not (old self).shows(bank, i, j) or @shows(bank, i, j) }
   }
 
-  Savings { graph, options }
+  proof clash_makes_rivals(bank, a, b)
+  island_a = bank.networks[a].island
+  island_b = bank.networks[b].island
+  @graph.add_rivals(island_a, island_b)
+  @graph.add_rivals(island_a, network_node(bank, b))
+  @graph.add_rivals(network_node(bank, a), island_b)
+  @graph.add_rivals(network_node(bank, a), network_node(bank, b))
+
+  // A clash within an island takes a trip, whichever network changes.
+  if island_a == island_b { @options.remove(island_a) }
+  proof more_rivals_show_more(bank, old self, self)
 }
