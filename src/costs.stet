@@ -80,6 +80,15 @@ pub spec fn visited_islands(bank: Bank, decisions: [Decision]) -> [Int] {
   range_list(0, bank.islands.size).filter(island => has_work(bank, decisions, island))
 }
 
+// No plan that the spec allows costs less than this one.
+pub spec fn costs_least(bank: Bank, decisions: [Decision]) -> Bool {
+  every other: List<Decision> {
+    if plan.is_allowed(bank.networks, other) {
+      total_cost(bank, decisions) <= total_cost(bank, other)
+    }
+  }
+}
+
 pub spec fn total_cost(bank: Bank, decisions: [Decision]) -> Int {
   travel_cost(bank, decisions) + effort_cost(bank, decisions)
 }

@@ -16,6 +16,7 @@ pub type Report {
   claim plan.is_allowed(@bank.networks, @decisions)
   claim @bill == costs.bill(@bank, @decisions) and @bill.adds_up(@bank, @decisions)
   claim @unresolved == plan.fixed_clashes(@bank.networks)
+  claim if @is_cheapest { costs.costs_least(@bank, @decisions) }
 
 // With no clock or fresh random numbers, the same bank and steps always give the same plan.
 pub fn Report.new(take bank: Bank, search_steps: Size) -> Report uses nothing {
@@ -50,11 +51,15 @@ pub fn Report.each_line<E>(self, print: fn(Str) fails E) {
   }
 
   for line in @total_lines() { print(line) }
-  if @is_cheapest {
-    print("No plan costs less.")
-  } else {
-    print("The search stopped at its limit, so a cheaper plan may exist. Try a larger --search.")
-  }
+  print(@verdict())
+}
+
+fn Report.verdict(self) -> Str {
+  // A plan is only called the cheapest if it is.
+  claim if result == "No plan costs less." { costs.costs_least(@bank, @decisions) }
+
+  if @is_cheapest { return "No plan costs less." }
+  "The search stopped at its limit, so a cheaper plan may exist. Try a larger --search."
 }
 
 fn trip_lines(bank: Bank, decisions: [Decision], trip: Trip) -> List<Text> {

@@ -4,10 +4,12 @@
 // island saves its trip. Each of those is a node in one graph. Two networks are rivals if they
 // clash, and skipping an island has all the rivals of the networks on it. The heaviest choice of
 // nodes with no rivals among them is then the cheapest plan.
-part proofs/savings
+part proofs/savings, proofs/cheapest
 
 import bitset { BitSet }
 import ./bank { Bank, clash }
+import ./costs { costs_least, has_work, total_cost }
+import ./plan { Decision, is_allowed }
 import ./rivals { Graph }
 import ./solver { Solution }
 
@@ -18,16 +20,39 @@ pub data Proposal { keep: List<Size>, is_cheapest: Bool }
 
 pub fn propose(bank: Bank, steps: Size) -> Proposal {
   require bank.has_countable_costs()
+  claim plan.can_all_stay(bank.networks, result.keep)
+  claim every decisions: List<Decision> {
+    if result.is_cheapest and follows(bank, decisions, result.keep) { costs_least(bank, decisions) }
+  }
 
-  Savings { graph, options } = savings_of(bank)
-  Solution { nodes, is_heaviest } = solver.solve(graph, options, steps)
+  savings = savings_of(bank)
+  Solution { nodes, is_heaviest } = solver.solve(savings.graph, copy savings.options, steps)
   chosen = BitSet.of(nodes)
   var keep = List<Size>()
   for at, network in bank.networks {
+    invariant every i in 0..bank.networks.size {
+      keep.has(i)
+        == (i < at and (nodes.has(bank.networks[i].island) or nodes.has(bank.islands.size + i)))
+    }
+
     if chosen.has(network.island) or chosen.has(network_node(bank, at)) { keep.push(at) }
   }
 
+  prove is_spared_by(bank, keep, nodes)
+  proof spared_networks_can_stay(bank, savings, nodes, keep)
+  prove every decisions: List<Decision> {
+    if is_heaviest and follows(bank, decisions, keep) { costs_least(bank, decisions) }
+  } by {
+    heaviest_is_cheapest(bank, savings, nodes, keep, decisions)
+  }
+
   Proposal { keep, is_cheapest: is_heaviest }
+}
+
+// The plan is allowed, and keeps at least these networks.
+pub spec fn follows(bank: Bank, decisions: [Decision], keep: [Int]) -> Bool {
+  is_allowed(bank.networks, decisions)
+    and every at in 0..decisions.size { not keep.has(at) or decisions[at] is :keep }
 }
 
 fn network_node(bank: Bank, at: Size) -> Size { bank.islands.size + at }
