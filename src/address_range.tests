@@ -59,6 +59,27 @@ test "IPv4 only overlaps the IPv6 addresses that stand for it" {
   expect share_an_address("10.0.0.0/8", "::ffff:10.1.0.0/112")
 }
 
+test "an IPv4 range of any length has just its addresses, private or not" (address: u32) {
+  ipv4_start = i128.min_value() + (0xffff << 32)
+  for length in 0..=32 {
+    size = 1 << (32 - length)
+    first = Int(address) / size * size
+    expect read_range("{dotted(first)}/{length}").span
+      == Span { first: ipv4_start + first, last: ipv4_start + first + size - 1 }
+  }
+}
+
+test "an IPv6 range of any length has just its addresses, private or not" {
+  length = each(3..=128)
+  first = i128.min_value() + (i128(0x2000) << 112)
+  expect read_range("2000::/{length}").span
+    == Span { first, last: first + (i128(1) << (128 - length)) - 1 }
+}
+
+test "an IPv6 scope doesn't keep two ranges apart" {
+  expect share_an_address("fe80::%eth0/64", "fe80::%eth1.5/64")
+}
+
 test "any text is read or refused" (text: Text, mask: Text) {
   _ = read_range("{text}/{mask}") catch _ { return }
 }

@@ -109,3 +109,18 @@ test "a search that's cut short still gives a plan, and doesn't call it the chea
     expect stdout.contains("Renumber Solo") and stdout.contains("a cheaper plan may exist")
   })
 }
+
+test "--search counts in millions of steps" with scenarios {
+  rows = List.filled_by(100, at => "Jawa,Solo,lan {at},10.0.0.0/8,{at + 1},no,")
+  with_networks(rows.join("\n"), () => {
+    stdout = run_command("{usual} --search 1").stdout
+    expect stdout.ends_with("Total:  Rp 495,500\nNo plan costs less.\n")
+  })
+}
+
+test "a cell can't add a line to a complaint" with scenarios {
+  with_networks("\"x\ny\",Solo,a,10.0.0.0/8,1,no,", () => {
+    expect run_command(usual)
+      == refusal("renumber: networks.csv:2: island \"x\u{fffd}y\" isn't in the list of islands\n")
+  })
+}
