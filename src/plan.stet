@@ -14,6 +14,15 @@ pub spec fn is_allowed(networks: [Network], decisions: [Decision]) -> Bool {
   is_safe(networks, decisions.map(decision => decision is :keep))
 }
 
+// Each change is justified by a clash with a network that stays.
+pub spec fn is_justified(networks: [Network], decisions: [Decision]) -> Bool {
+  decisions.size == networks.size and every i in 0..networks.size {
+    if decisions[i] is :renumber(other) {
+      other < networks.size and decisions[other] is :keep and clash(networks[i], networks[other])
+    }
+  }
+}
+
 // Keeps the fixed networks, then each of `preferred` that fits, and then any other that fits.
 pub fn decide(networks: [Network], preferred: [Size]) -> List<Decision> {
   require preferred.all(at => at < networks.size)
@@ -33,14 +42,9 @@ pub fn decide(networks: [Network], preferred: [Size]) -> List<Decision> {
     if networks[i].is_fixed { result[i] is :keep }
   }
 
-  // Each change is justified by a clash with a network that stays.
-  claim every i in 0..networks.size {
-    if result[i] is :renumber(other) {
-      other < networks.size and result[other] is :keep and clash(networks[i], networks[other])
-    }
-  }
+  claim is_justified(networks, result)
 
-  // That's the first fixed network that it clashes with, or else the first that stays.
+  // A change names the first fixed network that it clashes with, or else the first that stays.
   claim every i in 0..networks.size {
     every j in 0..networks.size {
       if result[i] is :renumber(other) and result[j] is :keep and clash(networks[i], networks[j]) {

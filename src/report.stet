@@ -14,6 +14,7 @@ pub type Report {
   is_cheapest: Bool,
 }
   claim plan.is_allowed(@bank.networks, @decisions)
+  claim plan.is_justified(@bank.networks, @decisions)
   claim @bill == costs.bill(@bank, @decisions) and @bill.adds_up(@bank, @decisions)
   claim @unresolved == plan.fixed_clashes(@bank.networks)
   claim if @is_cheapest { costs.costs_least(@bank, @decisions) }
