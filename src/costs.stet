@@ -144,6 +144,4 @@ proof fn next_island(bank: Bank, decisions: [Decision], island: Int, amount: fn(
   require decisions.size == bank.networks.size
   claim work_before(bank, decisions, island + 1, amount)
     == work_before(bank, decisions, island, amount) + work_list(bank, decisions, island).sum(amount)
-
-  filter_sum(range_list(0, decisions.size), at => is_work(bank, decisions, island, at), amount)
 }

@@ -32,16 +32,11 @@ pub fn Search.heaviest(edit self, graph: Graph, take open: BitSet, to_beat: Int)
 
   for at, part in parts {
     invariant hoped_for == bounds[at..].sum() and choice.weight + hoped_for > to_beat
-    invariant choice.is_valid(graph, whole)
-    invariant every later in at..parts.size { graph.leaves_open(choice.nodes, parts[later]) }
     invariant @is_cut_short
       or graph.best_weight(whole) <= choice.weight + graph.best_weights(parts[at..])
-    invariant if old @is_cut_short { @is_cut_short }
 
     hoped_for -= bounds[at]
     prove graph.best_weights(parts[at + 1..]) <= bounds[at + 1..].sum()
-    prove graph.best_weights(parts[at..])
-      == graph.best_weight(part) + graph.best_weights(parts[at + 1..])
     found = try @branch(graph, part, to_beat - choice.weight - hoped_for)
     proof rivals.next_part_fits(graph, whole, parts, at, choice.nodes, found.nodes)
     choice.add_all(found)
@@ -64,7 +59,6 @@ fn Search.branch(edit self, graph: Graph, part: BitSet, to_beat: Int) -> Choice?
   spec beside_node = compatible
   var with_node = @heaviest(graph, compatible, to_beat - graph.weights[node])
   if edit with_node is some(choice) { choice.add(graph, node) }
-  prove if with_node is some(best) { best.is_valid(graph, part) }
 
   var others = copy part
   others.remove(node)
@@ -83,8 +77,6 @@ pub fn Search.simplify(edit self, graph: Graph, edit open: BitSet) -> Choice {
 
     before = open.count()
     for node in open.list() {
-      invariant loses_nothing(graph, old open, choice, open)
-
       if open.has(node) and @steps_left > 0 {
         if @simplify_around(graph, node, edit open) { choice.add(graph, node) }
       }
@@ -118,13 +110,7 @@ fn Search.simplify_around(edit self, graph: Graph, node: Size, edit open: BitSet
   var near = graph.excluded_among(node, open), rival_weight = 0
   spec var counted = List<Int>()
   listed = near.list()
-  prove every j in 0..listed.size {
-    every i in 0..j { listed[i] < listed[j] }
-  }
-
   for at, rival in listed {
-    invariant open.has(node) and graph.is_within(open, old open)
-    invariant graph.best_weight(old open) <= graph.best_weight(open)
     invariant every other in 0..graph.weights.size {
       near.has(other) == (open.has(other) and graph.excludes(node, other))
     }
@@ -161,9 +147,7 @@ fn Search.upper_bounds(edit self, graph: Graph, parts: [BitSet]) -> List<Int> {
   claim result.size == parts.size
   claim every at in 0..=parts.size { graph.best_weights(parts[at..]) <= result[at..].sum() }
 
-  bounds = parts.map(part => @upper_bound(graph, part))
-  prove every at in 0..parts.size { graph.best_weight(parts[at]) <= bounds[at] }
-  bounds
+  parts.map(part => @upper_bound(graph, part))
 }
 
 // No choice weighs more than this. It spreads each node's weight over groups of mutual rivals, and
@@ -175,7 +159,6 @@ fn Search.upper_bound(edit self, graph: Graph, part: BitSet) -> Int {
   var uncovered = copy graph.weights, open = copy part, bound = 0
   order = part.list().sorted_by(node => graph.excluded[node].count_shared(part))
   for at, first in order {
-    invariant uncovered.size == graph.weights.size
     invariant every each in 0..uncovered.size {
       if open.has(each) { uncovered[each] >= 0 and order[at..].has(each) }
     }
@@ -187,7 +170,6 @@ fn Search.upper_bound(edit self, graph: Graph, part: BitSet) -> Int {
   }
 
   prove every node in best { not open.has(node) }
-  prove uncovered_weight(best, uncovered, open) == 0
   bound
 }
 
@@ -219,11 +201,6 @@ fn Search.cover_group(
   var joinable = graph.excluded_among(first, open), next: Size? = first
   spec var has_chosen_member = false
   while next is some(member) {
-    invariant uncovered.size == graph.weights.size and graph.is_within(joinable, open)
-    invariant every each in 0..uncovered.size {
-      if open.has(each) { uncovered[each] >= 0 and (old open).has(each) }
-    }
-
     invariant if next is some(each) { joinable.has(each) }
     invariant if open.has(first) { next == first and uncovered[first] == share }
     invariant if has_chosen_member {

@@ -61,7 +61,6 @@ pub fn decide(networks: [Network], preferred: [Size]) -> List<Decision> {
   is_kept = keep_what_fits(networks, preferred)
   var decisions = List<Decision>()
   for at in 0..networks.size {
-    invariant decisions.size == at
     invariant every i in 0..at { is_kept[i] == (decisions[i] is :keep) }
     invariant every i in 0..at {
       if decisions[i] is :renumber(other) { is_reason(networks, is_kept, i, other) }
@@ -111,11 +110,6 @@ fn keep_what_fits(networks: [Network], preferred: [Size]) -> List<Bool> {
   }
 
   for at in 0..networks.size {
-    invariant is_safe(networks, is_kept)
-    invariant if can_all_stay(networks, preferred) {
-      every i in preferred { is_kept[i] }
-    }
-
     invariant every i in 0..at { is_kept[i] or is_blocked(networks, is_kept, i) }
 
     if not is_kept[at] and fits(networks, is_kept, at) { is_kept[at] = true }
@@ -228,8 +222,6 @@ pub fn fixed_clashes(networks: [Network]) -> List<Pair> {
 
     if not network.is_fixed { continue }
     for second in first + 1..networks.size {
-      invariant every pair in pairs { comes_before(pair, first, second) }
-
       if networks[second].is_fixed and clash(network, networks[second]) {
         pairs.push(Pair { first, second })
       }

@@ -107,7 +107,6 @@ pub fn Graph.choose_in_order(self, nodes: [Size]) -> Choice {
   var choice = Choice {}, open = @all_nodes()
   for node in nodes {
     invariant @are_compatible(choice.nodes) and choice.weight == @total_weight(choice.nodes)
-    invariant every chosen in choice.nodes { @has_node(chosen) }
     invariant @leaves_open(choice.nodes, open)
 
     if not open.has(node) { continue }
@@ -205,7 +204,6 @@ pub fn Graph.restricted_to(self, part: BitSet) -> Graph {
 
   var positions = List<Size>.filled(@size(), 0)
   for position, node in nodes {
-    invariant positions.size == @weights.size
     invariant every i in 0..position { nodes[i] < positions.size and positions[nodes[i]] == i }
 
     positions[node] = position
@@ -252,7 +250,5 @@ pub spec fn Graph.is_copy_of(self, whole: Graph, originals: [Int]) -> Bool {
 pub fn Graph.all_nodes(self) -> BitSet {
   claim every node: Int { result.has(node) == @has_node(node) }
 
-  nodes = List<Size>.filled_by(@size(), node => node)
-  prove every node in 0..nodes.size { nodes[node] == node }
-  BitSet.of(nodes)
+  BitSet.of(List<Size>.filled_by(@size(), node => node))
 }

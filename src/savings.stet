@@ -38,7 +38,6 @@ pub fn propose(bank: Bank, steps: Size) -> Proposal {
     if chosen.has(network.island) or chosen.has(network_node(bank, at)) { keep.push(at) }
   }
 
-  prove is_spared_by(bank, keep, nodes)
   proof spared_networks_can_stay(bank, savings, nodes, keep)
   prove every decisions: List<Decision> {
     if is_heaviest and follows(bank, decisions, keep) { costs_least(bank, decisions) }
@@ -68,12 +67,8 @@ fn savings_of(bank: Bank) -> Savings {
   var savings = Savings { graph, options }
   for count, a in undecided {
     invariant savings.invents_nothing(bank)
-    invariant every i in 0..count {
-      every j in 0..i { savings.shows(bank, undecided[i], undecided[j]) }
-    }
 
     for done, b in undecided[..count] {
-      invariant savings.invents_nothing(bank)
       invariant every i in 0..count {
         every j in 0..i { savings.shows(bank, undecided[i], undecided[j]) }
       }
@@ -110,16 +105,13 @@ fn remove_settled(bank: Bank, edit options: BitSet) -> List<Size> {
     }
 
     invariant every i in undecided { i < at and is_undecided(bank, i) }
-    invariant every i in 0..at { not is_undecided(bank, i) or undecided.has(i) }
 
     if network.is_fixed {
       options.remove(network_node(bank, at))
     } else if fixed.any(other => clash(network, other)) {
-      prove must_change(bank, at)
       options.remove(network_node(bank, at))
       options.remove(network.island)
     } else {
-      prove not must_change(bank, at)
       undecided.push(at)
     }
   }

@@ -27,9 +27,9 @@ pub fn solve(graph: Graph, take open: BitSet, steps: Size) -> Solution {
       or graph.best_weight(whole) <= graph.total_weight(nodes) + graph.best_weights(parts[at..])
 
     found = solve_part(graph, part, edit search, steps / open.count() * part.count())
+
+    // The parts have no rivals in each other, so their choices can be joined.
     proof rivals.next_part_fits(graph, whole, parts, at, nodes, found)
-    prove graph.best_weights(parts[at..])
-      == graph.best_weight(part) + graph.best_weights(parts[at + 1..])
     nodes += found
   }
 

@@ -64,6 +64,8 @@ proof fn heaviest_is_cheapest(
   } by {
     plan_makes_a_choice(bank, savings, other)
     rivals.none_beats_best(savings.graph, saved_nodes(bank, other), savings.options)
+
+    // The other plan saves no more, so it costs no less.
     cost_falls_by_savings(bank, savings.graph, other)
   }
 }
@@ -76,12 +78,6 @@ proof fn plan_makes_a_choice(bank: Bank, savings: Savings, decisions: [Decision]
   prove every node in saved { not is_settled(bank, node) } by {
     saved_are_not_rivals(bank, decisions, node, node)
   }
-
-  prove every x in saved {
-    every y in saved { not are_rivals(bank, x, y) }
-  } by {
-    saved_are_not_rivals(bank, decisions, x, y)
-  }
 }
 
 proof fn saved_are_not_rivals(bank: Bank, decisions: [Decision], x: Int, y: Int) {
@@ -89,10 +85,6 @@ proof fn saved_are_not_rivals(bank: Bank, decisions: [Decision], x: Int, y: Int)
     and saves(bank, decisions, x)
     and saves(bank, decisions, y)
   claim not is_settled(bank, x) and not are_rivals(bank, x, y)
-
-  prove every at in 0..bank.networks.size {
-    if spares(bank, x, at) or spares(bank, y, at) or is_fixed(bank, at) { decisions[at] is :keep }
-  }
 }
 
 proof fn cost_falls_by_savings(bank: Bank, graph: Graph, decisions: [Decision]) {
@@ -154,7 +146,5 @@ proof fn spared_networks_can_stay(bank: Bank, savings: Savings, nodes: [Int], ke
     }
   } by {
     clash_is_mutual(bank, a, b)
-    prove savings.shows(bank, a, b)
-    prove not is_open_clash(bank, a, b)
   }
 }

@@ -14,7 +14,6 @@ proof fn is_in_or_out(graph: Graph, node: Size, open: BitSet, compatible: BitSet
 
   best = graph.best_choice(open)
   if best.find_where(each => each == node) is some(at) {
-    sum_without(best, at, each => graph.weight(each))
     rivals.none_beats_best(graph, best.without(at), compatible)
   } else {
     rivals.none_beats_best(graph, best, others)
@@ -37,11 +36,6 @@ proof fn rival_is_not_needed(graph: Graph, node: Size, rival: Size, open: BitSet
 
   best = graph.best_choice(open)
   if best.find_where(each => each == rival) is some(at) {
-    prove every i in 0..best.size {
-      i == at or (best[i] != rival and not graph.excludes(node, best[i]))
-    }
-
-    sum_with(best, at, node, each => graph.weight(each))
     rivals.none_beats_best(graph, best.with_item_at(at, node), left)
   } else {
     rivals.none_beats_best(graph, best, left)
@@ -101,13 +95,4 @@ proof fn one_is_covered(
     <= left_to_cover(member, uncovered, open) + share
   claim uncovered_weight(choice, was_uncovered, was_open)
     <= uncovered_weight(choice, uncovered, open) + if choice.has(member) { share } else { 0 }
-
-  if choice.find_where(node => node == member) is some(at) {
-    sum_differs_at(
-      choice,
-      at,
-      node => left_to_cover(node, was_uncovered, was_open),
-      node => left_to_cover(node, uncovered, open),
-    )
-  }
 }

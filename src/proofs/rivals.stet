@@ -49,7 +49,6 @@ proof fn none_beats_best_of(graph: Graph, nodes: [Int], candidates: [Int]) {
     rest = candidates[..candidates.size - 1]
     if nodes.find_where(node => node == last) is some(at) {
       sum_without(nodes, at, node => graph.weight(node))
-      prove every node in nodes.without(at) { node != last and not graph.excludes(last, node) }
       prove every node in nodes.without(at) { rest.has(node) }
       none_beats_best_of(
         graph,
@@ -71,8 +70,6 @@ pub proof fn split_choice(graph: Graph, nodes: [Int], test_node: fn(Int) -> Bool
 
   claim graph.are_compatible(passed) and graph.are_compatible(others)
   claim graph.total_weight(nodes) == graph.total_weight(passed) + graph.total_weight(others)
-
-  filter_sum(nodes, test_node, node => graph.weight(node))
 }
 
 pub proof fn subset_is_lighter(graph: Graph, nodes: [Int], more: [Int]) {
@@ -84,8 +81,6 @@ pub proof fn subset_is_lighter(graph: Graph, nodes: [Int], more: [Int]) {
   if more.last() is some(last) {
     rest = more[..more.size - 1]
     if nodes.find_where(node => node == last) is some(at) {
-      sum_without(nodes, at, node => graph.weight(node))
-      prove every node in nodes.without(at) { node != last }
       subset_is_lighter(graph, nodes.without(at), rest)
     } else {
       subset_is_lighter(graph, nodes, rest)
@@ -129,6 +124,7 @@ pub proof fn next_part_fits(
   claim every later in at + 1..parts.size { graph.leaves_open(chosen + found, parts[later]) }
 }
 
+// A part's heaviest choice is also a choice in the graph of just that part.
 pub proof fn copy_loses_nothing(
   graph: Graph,
   part: BitSet,
@@ -143,12 +139,7 @@ pub proof fn copy_loses_nothing(
 
   best = graph.best_choice(part)
   copied = best.map(node => position_of(originals, node))
-  prove every i in 0..best.size {
-    small.has_node(copied[i]) and originals[copied[i]] == best[i]
-  }
 
-  prove every i in 0..best.size { small.weight(copied[i]) == graph.weight(best[i]) }
-  prove small.total_weight(copied) == graph.total_weight(best)
   none_beats_best(small, copied, all)
 }
 
@@ -158,6 +149,7 @@ spec fn position_of(nodes: [Int], node: Int) -> Int {
   nodes.find_where(each => each == node) else nodes.size
 }
 
+// A choice in the graph of one part is a choice in the whole graph, of the same weight.
 pub proof fn copied_choice_maps_back(
   graph: Graph,
   part: BitSet,
@@ -174,6 +166,4 @@ pub proof fn copied_choice_maps_back(
 
   claim graph.can_choose(nodes, part)
   claim graph.total_weight(nodes) == small.total_weight(copied)
-
-  prove every i in 0..nodes.size { small.weight(copied[i]) == graph.weight(nodes[i]) }
 }

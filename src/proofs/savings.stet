@@ -109,9 +109,6 @@ proof fn clash_makes_rivals(bank: Bank, a: Size, b: Size) {
       }
     }
   }
-
-  clash_is_mutual(bank, a, b)
-  prove is_open_clash(bank, b, a)
 }
 
 proof fn all_clashes_are_shown(bank: Bank, savings: Savings, undecided: [Int]) {
@@ -125,7 +122,6 @@ proof fn all_clashes_are_shown(bank: Bank, savings: Savings, undecided: [Int]) {
     every b in 0..bank.networks.size { savings.shows(bank, a, b) }
   } by {
     clash_is_mutual(bank, a, b)
-    prove savings.shows(bank, a, b) or savings.shows(bank, b, a)
   }
 }
 
