@@ -1,3 +1,4 @@
+import ./bank { Island }
 import ./costs
 import ./plan
 import ./samples { bank_of, model_clash, network, random_bank }
@@ -86,4 +87,18 @@ test "wherever the search stops, a plan that's called the cheapest is" (seed: u3
     cost = costs.bill(bank, plan.decide(bank.networks, proposal.keep)).total()
     expect if proposal.is_cheapest { cost == least } else { cost >= least }
   }
+}
+
+test "the search doesn't overflow on the largest costs that are accepted" (seed: u32) {
+  small = random_bank(seed)
+  dearest = small.islands.sum(island => island.travel_cost)
+    + small.networks.sum(each => each.devices) * small.device_cost
+  scale = Int.max_value() / max(dearest, small.device_cost + 1)
+  large = Bank {
+    islands: small.islands.map(each => Island { ..each, travel_cost: each.travel_cost * scale }),
+    networks: small.networks,
+    device_cost: small.device_cost * scale,
+  }
+
+  expect cost_of_plan(large) == model_least_cost(small) * scale
 }
