@@ -47,16 +47,38 @@ It exits with 0 if the plan resolves every clash, 1 if it lists clashes between 
 `UNRESOLVED`, 2 for bad input, and 3 if the output was lost.
 
 ## What's proved
-For the networks as they were read, and whatever the search proposes:
+For the networks as they were read, wherever the search stops:
 - No two unchanged networks that must communicate share an address, unless both are fixed.
-- A fixed network is never chosen, and every clash between two fixed networks is found.
-- Each change names a network that stays and that really clashes with it.
-- There's one trip to each island that has work and to no other, listing just that island's work.
-  The travel sum counts each of those trips once, and the effort sum each renumbered device once.
+- A fixed network is never chosen, and every clash between two fixed networks is found, once.
+- Each change names a network that stays and that really clashes with it. That's the first fixed
+  one in the file, or else the first that stays.
+- There's one trip to each island that has work and to no other. It lists each of that island's
+  changes once, and counts their devices.
+- The text of the `Travel`, `Effort` and `Total` lines is right for the plan. They count each trip,
+  and each renumbered network and device, once.
+- The verdict is only "No plan costs less" if that's true of every plan that changes no fixed
+  network, and leaves no clash but those between fixed networks. The lemmas are in src/proofs/.
+
+As the input is read:
+- A range with no mask, or with the wildcard mask for any length from /1 to /32, is refused,
+  whatever Python makes of it. So is `0.0.0.0/255.255.255.255`, though after another address that
+  mask means one host. This covers a mask's usual spelling. That Python refuses others, such as
+  `000.0.0.255`, is only tested.
+- A range that's accepted has just the addresses that Python gave. One with a prefix length is
+  accepted if Python reads it and finds no host bits.
+- The check for costs that are too large fails just when the devices, or the cost of visiting every
+  island and renumbering everything, would reach 2^63.
+
+## What's checked as it runs
+The proofs are about runs that finish. The search's indexes and sums are checked as it runs, so a
+slip there would stop the program, and not give a wrong plan.
 
 ## What's only tested
-- Reading the files and ranges, including Python's part and catching wildcard masks.
-- That the cost is low, and that "No plan costs less" is true. Plans for small banks are compared
-  with trying every possibility.
-- Adding travel to effort, printing and the exit codes. A script checks the printed plan for 20,000
-  networks against its input.
+- Reading the files, including the zones and which networks are fixed. A slip there could hide a
+  clash from all of the proofs.
+- That Python gives a range's true addresses, and that every netmask from /1 to /32 is accepted.
+- That the search finishes on small banks, and that the cost is low where it stops early. Plans for
+  small banks are also compared with trying every possibility.
+- The report's other lines, their order, printing it all and the exit codes. Whole reports are
+  compared with a plain model, and a script checks the printed plan for 20,000 networks against its
+  input.
