@@ -153,3 +153,17 @@ test "a number can be 2^56, and no more" {
     _ = read_islands("island,travel_cost\nJawa,{(1 << 56) + 1}\n")
   }) == [`2: travel_cost "72057594037927937" is too large`]
 }
+
+test "an island that's listed again with a no-break space is still a repeat" {
+  text = "island,travel_cost\nNusa Penida,9000\nNusa\u{a0}Penida,9000\n"
+  expect mistakes_in(() => { _ = read_islands(text) })
+    == ["3: island \"Nusa\u{a0}Penida\" is already on line 2"]
+}
+
+test "a fixed network that's listed again with two spaces is still a repeat" {
+  text = header + """
+    Jawa,Jakarta,data center,10.0.0.0/8,5,yes,
+    Jawa,Jakarta,data  center,10.0.0.0/8,5,no,
+    """
+  expect network_mistakes(text) == [`3: network "data  center" is already on line 2`]
+}
