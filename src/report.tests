@@ -1,6 +1,6 @@
 import random
 import ./bank { Island, Network }
-import ./samples { bank_of, model_clash, network, random_bank }
+import ./samples { bank_of, model_clash, network, random_bank, retyped }
 
 fn lines_of(report: Report) -> List<Text> {
   var lines = List<Text>()
@@ -14,6 +14,18 @@ test "an island's branches are in order of name, whatever their case" {
   lines = lines_of(Report(bank_of([1], networks + [network(0, 7, is_fixed: true)]), 1000))
   expect lines.filter_map(line => (try line.strip_prefix("  Renumber ")).cut(' ').0)
     == ["bajawa", "ende", "ENDE", "Ende", "Maumere", "Ruteng"]
+}
+
+test "a branch's work stays together, however its name was typed" (seed: u32) {
+  var rng = random.new(seed)
+  networks = List.filled_by(6, at => {
+    branch = retyped(if at % 2 == 0 { "Labuan Bajo" } else { "Labuan Tereng" }, edit rng)
+    Network { ..network(0, 7, devices: at), branch }
+  })
+
+  lines = lines_of(Report(bank_of([1], networks + [network(0, 7, is_fixed: true)]), 1000))
+  expect lines.filter_map(line => (try line.cut_text("(0-7), ").1).cut(' ').0)
+    == ["0", "2", "4", "1", "3", "5"]
 }
 
 const branches_in_order = ["alor", "Bima", "curup", "Dompu"]

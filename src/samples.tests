@@ -1,5 +1,6 @@
-// Small banks and graphs for the tests.
+// Small banks, graphs and names for the tests.
 import random
+import unicode
 import ./bank { Bank, Island, Network, Rupiah, Span }
 import ./rivals { Graph }
 
@@ -80,4 +81,23 @@ pub fn heaviest_weight(graph: Graph, count: Size, chosen: [Size] = []) -> Int {
   without = heaviest_weight(graph, node, chosen)
   if chosen.any(other => graph.excluded[node].has(other)) { return without }
   max(without, graph.weights[node] + heaviest_weight(graph, node, chosen + [node]))
+}
+
+// Types the text another way that reads the same: in another case, with other spaces, and with
+// characters that don't show.
+pub fn retyped(text: Str, edit rng: random.Rng) -> Text {
+  spaces = [" ", "  ", "\u{a0}", "\u{2009}", " \u{200b} "]
+  unseen = ["\u{200b}", "\u{200e}", "\u{ad}", "\u{2060}", "\u{feff}"]
+  var typed = ""
+  for char in " {text} ".chars {
+    if char == ' ' {
+      typed.add(spaces[rng.below(spaces.size)])
+    } else {
+      typed.push_char(if rng.chance(0.2) { unicode.upper_char(char) } else { char })
+    }
+
+    if rng.chance(0.1) { typed.add(unseen[rng.below(unseen.size)]) }
+  }
+
+  typed
 }
