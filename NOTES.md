@@ -29,16 +29,17 @@
 - Ranges that aren't private are accepted, and clash like any others.
 - An IPv4 range overlaps its IPv4-mapped form in `::ffff:0:0/96`. An IPv6 scope, such as `%eth0`,
   doesn't keep two ranges apart.
-- Zones are separated by any kind of space or line break, a comma, a semicolon or a bar. Characters
-  that can't be seen are ignored. A cell with no letter or digit, such as `-`, means no zone.
+- Zones are separated by any kind of space or line break, a comma, a semicolon or a bar. A cell
+  with no letter or digit, such as `-`, means no zone.
 - Two networks of one branch can clash with each other.
 - A network with no devices still takes a trip to renumber.
 - A change's reason is a fixed network if one clashes with it, and otherwise the first in the file
   that stays.
 - Islands are printed in their file's order, and the branches on each by name.
-- Headings and names are matched whatever their case and the spaces around them. Extra columns and
-  empty rows are ignored. A repeated island, a repeated network in one branch, a repeated column
-  that's read, and a row with more or fewer cells than the header are refused.
+- Headings, names and zones are matched whatever their case, the kind and number of their spaces,
+  and any characters that can't be seen. A name that shows nothing is blank.
+- Extra columns and empty rows are ignored. A repeated island, a repeated network in one branch, a
+  repeated column that's read, and a row with more or fewer cells than the header are refused.
 - Mistakes in the islands' file are reported before the networks' file is read.
 - A number in a file can be at most 2^56, and renumbering everything must cost less than 2^63.
 - The same files and options always give the same plan.

@@ -3,12 +3,13 @@ import unicode
 import ./address_range
 import ./bank { Island, Network }
 import ./sheet { BadRow, Row }
+import ./spelling
 
 pub fn read_islands(text: Str) -> List<Island> {
   var islands = List<Island>(), lines = Map<Text, Size>()
   sheet.each_row(text, ["island", "travel_cost"], optional: [], row => {
     name = row.name("island")
-    refuse_repeat(edit lines, unicode.name_key(name), row, "island")
+    refuse_repeat(edit lines, spelling.key(name), row, "island")
     islands.push(Island { name, travel_cost: row.number("travel_cost") })
   })
 
@@ -20,19 +21,19 @@ pub data Inventory { networks: List<Network>, zones: List<Text> }
 
 pub fn read_networks(text: Str, islands: [Island]) -> Inventory {
   var island_positions = Map<Text, Size>()
-  for at, island in islands { island_positions[unicode.name_key(island.name)] = at }
+  for at, island in islands { island_positions[spelling.key(island.name)] = at }
 
   var networks = List<Network>(), zone_positions = Map<Text, Int>()
   var lines = Map<(Size, Text, Text), Size>()
   required = ["island", "branch", "network", "range", "devices", "fixed"]
   sheet.each_row(text, required, optional: ["zones"], row => {
-    island = island_positions.get(unicode.name_key(row.name("island")))
+    island = island_positions.get(spelling.key(row.name("island")))
       else fail row.bad_cell("island", "isn't in the list of islands")
     branch = row.name("branch")
     name = row.name("network")
 
     // A row that's listed twice would clash with itself.
-    key = (island, unicode.name_key(branch), unicode.name_key(name))
+    key = (island, spelling.key(branch), spelling.key(name))
     refuse_repeat(edit lines, key, row, "network")
 
     range = address_range.read_range(row.cell("range")) catch e {
@@ -60,23 +61,13 @@ fn read_zones(cell: Str, edit positions: Map<Text, Int>) -> List<Int> {
 
   var zones = List<Int>()
   for word in unicode.split_where(cell, char => char.is_space() or char is ',' | ';' | '|') {
-    name = zone_key(word)
+    name = spelling.key(word)
     if name.is_empty() { continue }
     next = positions.size
     zones.push_unique(positions.get_or_insert(name, next))
   }
 
   zones
-}
-
-// Pasted text can bring characters that don't show, such as a zero-width space.
-fn zone_key(word: Str) -> Text {
-  var visible = ""
-  for char in word.chars {
-    if not unicode.is_default_ignorable(char) { visible.push_char(char) }
-  }
-
-  unicode.name_key(visible)
 }
 
 fn refuse_repeat<K: Key + Copy + Owned>(edit lines: Map<K, Size>, key: K, row: Row, column: Str) {

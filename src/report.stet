@@ -1,9 +1,9 @@
 // Words a plan for the people who will carry it out.
-import unicode
 import ./bank { Bank }
 import ./costs { Bill, Trip, effort_cost, renumbered_devices, total_cost, travel_cost }
 import ./plan { Decision, Pair }
 import ./savings
+import ./spelling
 
 // A bank, and all that's printed about it.
 pub type Report {
@@ -69,7 +69,7 @@ fn trip_lines(bank: Bank, decisions: [Decision], trip: Trip) -> List<Text> {
   var lines: List<Text> = ["{island.name}: one trip at {rupiah(island.travel_cost)}, {effort}"]
 
   // Sorting brings each branch's work together.
-  for at in trip.networks.sorted_by(at => unicode.name_key(bank.networks[at].branch)) {
+  for at in trip.networks.sorted_by(at => spelling.key(bank.networks[at].branch)) {
     :renumber(other) = decisions[at] else panic("a trip only lists networks that change")
     status = if bank.networks[other].is_fixed { "is fixed" } else { "stays" }
     lines.push("  Renumber {named(bank, at)}, {bank.networks[at].devices.with_noun("device")}")

@@ -1,6 +1,7 @@
 // Reads a CSV file as a spreadsheet saves it, and collects the mistakes in its rows.
 import csv
 import unicode
+import ./spelling
 
 pub data Mistake { line: Size, message: Text }
 pub data Mistakes { all: List<Mistake> }
@@ -24,7 +25,7 @@ fn Row.new(line: Size, headings: [Text], values: [Text]) -> Row {
 pub fn Row.cell(self, column: Str) -> Str { unicode.trim(@cells.get(column) else "") }
 
 pub fn Row.name(self, column: Str) -> Text {
-  if @cell(column).is_empty() { fail BadRow { message: "{column} is blank" } }
+  if spelling.is_blank(@cell(column)) { fail BadRow { message: "{column} is blank" } }
   @cell(column)
 }
 
@@ -58,16 +59,14 @@ pub fn each_row(text: Str, required: [Str], optional: [Str], read: fn(Row) fails
     // A named_reader would stop at a short empty row, or at two extra columns with one heading.
     var reader = csv.reader(text, csv.guess_separator(text))
     var headings = List<Text>()
-    if reader.next() {
-      headings = reader.row.map(heading => unicode.name_key(heading))
-    }
+    if reader.next() { headings = reader.row.map(heading => spelling.key(heading)) }
 
     check_header(headings, required, optional) catch bad {
       fail Mistakes { all: [Mistake { line: reader.line, message: bad.message }] }
     }
 
     while reader.next() {
-      if reader.row.all(cell => unicode.trim(cell).is_empty()) { continue }
+      if reader.row.all(cell => spelling.is_blank(cell)) { continue }
       read(Row(reader.line, headings, reader.row)) catch bad {
         mistakes.push(Mistake { line: reader.line, message: bad.message })
       }

@@ -1,0 +1,18 @@
+// Compares what people type by how it reads, since pasted text brings odd spaces and characters
+// that don't show.
+import unicode
+
+// Two texts have one key if they only differ in case, in the kind or number of their spaces, or in
+// characters that can't be seen.
+pub fn key(text: Str) -> Text {
+  var visible = ""
+  for char in text.chars {
+    if not unicode.is_default_ignorable(char) { visible.push_char(char) }
+  }
+
+  unicode.name_key(unicode.words(visible).join(" "))
+}
+
+pub fn is_blank(text: Str) -> Bool {
+  text.chars.all(char => char.is_space() or unicode.is_default_ignorable(char))
+}
