@@ -124,3 +124,27 @@ test "a cell can't add a line to a complaint" with scenarios {
       == refusal("renumber: networks.csv:2: island \"x\u{fffd}y\" isn't in the list of islands\n")
   })
 }
+
+// Were the cell read as one zone's name, both of Ende's clashes would go unseen.
+test "a zones cell that doesn't list names stops the run" with scenarios {
+  cell = each("core/atm", "n/a", "all")
+  rows = """
+    Jawa,Solo,a,10.0.0.0/24,5,no,core atm
+    Jawa,Solo,b,10.0.1.0/24,5,no,core atm
+    Flores,Ende,a,10.0.0.0/24,5,no,{cell}
+    Flores,Ende,b,10.0.1.0/24,5,no,{cell}
+    """
+  with_networks(rows, () => {
+    result = run_command(usual)
+    expect result.stdout == "" and result.exit_code == 2
+    expect result.stderr.starts_with("renumber: networks.csv:4: zones \"{cell}\" has \"{cell}\", ")
+  })
+}
+
+test "a sign between zones isn't a zone that networks can share" with scenarios {
+  rows = "Jawa,Solo,a,10.0.0.0/24,5,no,core & atm\nFlores,Ende,a,10.0.0.0/24,5,no,cctv & guest"
+  with_networks(rows, () => {
+    result = run_command(usual)
+    expect result.stdout == "" and result.exit_code == 2
+  })
+}
