@@ -1,4 +1,5 @@
 import random
+import unicode
 import ./samples { retyped }
 
 const header = "island,branch,network,range,devices,fixed,zones\n"
@@ -84,6 +85,46 @@ test "a cell with no letter or digit is in no zone, and so must communicate with
 
 expect zones_in("back-office 7 vlan_2.1") == ["back-office", "7", "vlan_2.1"]
 expect zones_in("7") == ["7"]
+
+// Whatever stands beside or between two zones, they're read as just those two, or else refused.
+fn expect_no_guess(sign: Char) {
+  if unicode.is_letter(sign) or unicode.is_digit(sign) or sign == '"' { return }
+  var cells: List<Text> = ["core {sign} atm", "{sign}core atm"]
+
+  // An accent belongs to the letter before it, and a few signs may be inside a name.
+  if not unicode.category(sign).label.starts_with("M") {
+    cells.push("core atm{sign}")
+    if sign is not '-' | '_' | '.' and not unicode.is_default_ignorable(sign) {
+      cells.push("core{sign}atm")
+    }
+  }
+
+  for cell in cells {
+    zones = zones_in(cell) catch _ { continue }
+    expect zones == ["core", "atm"]
+  }
+}
+
+test "no ASCII sign makes a zone of its own" {
+  for byte in 0..128 { expect_no_guess(Char(u8(byte))) }
+}
+
+test "no other sign makes a zone of its own" (sign: Char) { expect_no_guess(sign) }
+
+test "a word that stands for every zone, or for no answer, isn't a zone's name" (seed: u32) {
+  var rng = random.new(seed)
+  for words in [
+    "all", "any", "semua", "none", "tidak ada", "NA", "#N/A", "NULL", "TBD", "unknown",
+  ] {
+    expect zones_in(retyped(words, edit rng)) fails sheet.Mistakes { .. }
+    expect zones_in("core {words}") fails sheet.Mistakes { .. }
+  }
+}
+
+test "a name may be in any script, and may hold a word that's refused alone" {
+  name = each("all-atms", "small", "kantor_pusat", "核心", "कोर", "ātm")
+  expect zones_in(name) == [name]
+}
 
 test "every bad network is reported, with its line" {
   text = header + """
