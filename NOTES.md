@@ -7,8 +7,10 @@
 - **Two branches that only talk to the data center** still need different addresses, or it can't
   tell them apart. Putting all three in one zone says so. If each branch shares a different zone
   with the data center, their overlap isn't a clash, as is right behind NAT or in separate VRFs.
-- **Does any word mean "every zone"?** Here none does. `all`, `n/a` and `core/atm` are each the name
-  of one zone, so they can hide a clash, and there's only a warning if just one network has it.
+- **Should the zones be listed somewhere, as the islands are?** Here any word that looks like a name
+  is a zone. So a typo (`coer`), two names run together (`core-atm`) or a stand-in that isn't among
+  those refused below (`everywhere`, `0`) can hide a clash, and there's only a warning if just one
+  network has it. A list would catch them all, but it's one more thing to fill in.
 - **Should a wildcard mask stop the run?** The spec says "catching". Here it does, since a plan
   that rests on a guessed range could send someone to the wrong island.
 - **What's a device's effort worth beside a trip?** The user gives one price per device, in rupiah.
@@ -31,6 +33,9 @@
   doesn't keep two ranges apart.
 - Zones are separated by any kind of space or line break, a comma, a semicolon or a bar. A cell
   with no letter or digit, such as `-`, means no zone.
+- A zone's name is letters and digits, with `-`, `_` or `.` only inside it. Any other word in the
+  cell is refused, such as `core/atm`, `&` or `n/a`. So are `all`, `any`, `semua`, `none`, `tidak`,
+  `na`, `null`, `tbd` and `unknown`.
 - Two networks of one branch can clash with each other.
 - A network with no devices still takes a trip to renumber.
 - A change's reason is a fixed network if one clashes with it, and otherwise the first in the file

@@ -1,9 +1,9 @@
 // Reads the bank's lists of islands and networks.
-import unicode
 import ./address_range
 import ./bank { Island, Network }
 import ./sheet { BadRow, Row }
 import ./spelling
+import ./zone_names
 
 pub fn read_islands(text: Str) -> List<Island> {
   var islands = List<Island>(), lines = Map<Text, Size>()
@@ -48,21 +48,17 @@ pub fn read_networks(text: Str, islands: [Island]) -> Inventory {
       span: range.span,
       devices: row.number("devices"),
       is_fixed: row.yes_or_no("fixed"),
-      zones: read_zones(row.cell("zones"), edit zone_positions),
+      zones: read_zones(row, edit zone_positions),
     })
   })
 
   Inventory { networks, zones: zone_positions.keys() }
 }
 
-fn read_zones(cell: Str, edit positions: Map<Text, Int>) -> List<Int> {
-  // A dash stands for a blank. As a zone, it would cut its networks off from all the others.
-  if not cell.chars.any(char => unicode.is_letter(char) or unicode.is_digit(char)) { return [] }
-
+fn read_zones(row: Row, edit positions: Map<Text, Int>) -> List<Int> {
+  names = zone_names.read(row.cell("zones")) catch e { fail row.bad_cell("zones", e.message()) }
   var zones = List<Int>()
-  for word in unicode.split_where(cell, char => char.is_space() or char is ',' | ';' | '|') {
-    name = spelling.key(word)
-    if name.is_empty() { continue }
+  for name in names {
     next = positions.size
     zones.push_unique(positions.get_or_insert(name, next))
   }

@@ -111,6 +111,10 @@ test "no ASCII sign makes a zone of its own" {
 
 test "no other sign makes a zone of its own" (sign: Char) { expect_no_guess(sign) }
 
+test "nor does the accent whose case folds to a letter" {
+  expect zones_in("core \u{345} atm") fails sheet.Mistakes { .. }
+}
+
 test "a word that stands for every zone, or for no answer, isn't a zone's name" (seed: u32) {
   var rng = random.new(seed)
   for words in [
@@ -119,6 +123,16 @@ test "a word that stands for every zone, or for no answer, isn't a zone's name" 
     expect zones_in(retyped(words, edit rng)) fails sheet.Mistakes { .. }
     expect zones_in("core {words}") fails sheet.Mistakes { .. }
   }
+}
+
+test "a refusal names the word, and says what to write" {
+  rows = "Jawa,Solo,a,10.0.0.0/8,1,no,cctv core/atm\nJawa,Solo,b,10.0.0.0/8,1,no,All\n"
+  expect network_mistakes(header + rows) == [
+    `2: zones "cctv core/atm" has "core/atm", which isn't a zone's name; write words such as `
+      + `"core back-office", or leave it blank to communicate with all`,
+    `3: zones "All" has "All", which isn't a zone's name; write words such as `
+      + `"core back-office", or leave it blank to communicate with all`,
+  ]
 }
 
 test "a name may be in any script, and may hold a word that's refused alone" {

@@ -4,15 +4,16 @@ import unicode
 
 // Two texts have one key if they only differ in case, in the kind or number of their spaces, or in
 // characters that can't be seen.
-pub fn key(text: Str) -> Text {
+pub fn key(text: Str) -> Text { unicode.name_key(as_seen(text)) }
+
+pub fn is_blank(text: Str) -> Bool { as_seen(text).is_empty() }
+
+// The text's visible words, with one plain space between them.
+pub fn as_seen(text: Str) -> Text {
   var visible = ""
   for char in text.chars {
     if not unicode.is_default_ignorable(char) { visible.push_char(char) }
   }
 
-  unicode.name_key(unicode.words(visible).join(" "))
-}
-
-pub fn is_blank(text: Str) -> Bool {
-  text.chars.all(char => char.is_space() or unicode.is_default_ignorable(char))
+  unicode.words(visible).join(" ")
 }
