@@ -263,3 +263,13 @@ test "a name or a row that shows nothing is blank" (seed: u32) {
   expect network_mistakes("{header}{blank}\nJawa,{blank},lan,10.0.0.0/8,1,no,\n")
     == ["3: branch is blank"]
 }
+
+test "ditto marks don't make one row of two" {
+  text = header + """
+    Jawa,Solo,a,10.0.0.0/24,5,no,
+    Jawa,",b,10.0.1.0/24,5,no,
+    Jawa,",c,10.0.2.0/24,5,no,
+    Flores,Ende,a,10.0.1.0/24,5,no,
+    """
+  expect network_mistakes(text) == ["3: a quote joins this row to the ones below it"]
+}
