@@ -273,3 +273,34 @@ test "ditto marks don't make one row of two" {
     """
   expect network_mistakes(text) == ["3: a quote joins this row to the ones below it"]
 }
+
+test "wherever stray quotes fall, every row's network is read or the file is refused" (seed: u32) {
+  var rng = random.new(seed)
+  separator = if rng.chance(0.5) { "," } else { ";" }
+  ending = if rng.chance(0.5) { "\n" } else { "\r\n" }
+  for _ in 0..50 {
+    var rows = List<List<Text>>.filled_by(5, at => {
+      ["old", "Jawa", "Solo", "lan {at}", "10.0.{at}.0/24", "5", "no", "core", "by bus"]
+    })
+
+    rows.insert(0, "status,{header.trim()},note".split(',').map(heading => "{heading}"))
+
+    // The quotes come in pairs, mostly in one column, since others are seldom valid CSV.
+    for _ in 0..rng.between(1, 2) {
+      opened = rng.below(9)
+      closed = if rng.chance(0.8) { opened } else { rng.below(9) }
+      rows[rng.below(6)][opened].insert(0, "\"")
+      rows[rng.below(6)][closed].add("\"")
+    }
+
+    text = rows.map(row => row.join(separator)).join(ending)
+    found = read_networks(text, two_islands()) catch _ { continue }
+    expect found.networks.map(each => each.range) == List.filled_by(5, at => "10.0.{at}.0/24")
+  }
+}
+
+test "a cell may still have several lines, and many commas" {
+  address = "\"Jl. Slamet Riyadi 1, RT 1, RW 2,\nKauman, Pasar Kliwon, Solo, Jawa Tengah\n57112\""
+  text = "{header.trim()},address\nJawa,Solo,\"a,b\",10.0.0.0/8,1,no,\"core,\natm\",{address}\n"
+  expect read_networks(text, two_islands()).networks.map(each => each.zones) == [[0, 1]]
+}
