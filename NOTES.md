@@ -45,6 +45,8 @@
   and any characters that can't be seen. A name that shows nothing is blank.
 - Extra columns and empty rows are ignored. A repeated island, a repeated network in one branch, a
   repeated column that's read, and a row with more or fewer cells than the header are refused.
+- A quoted cell may have several lines. But if two of a row's lines each have a whole row's cells,
+  it's refused, since stray quotes or ditto marks have probably joined them.
 - Mistakes in the islands' file are reported before the networks' file is read.
 - A number in a file can be at most 2^56, and renumbering everything must cost less than 2^63.
 - The same files and options always give the same plan.

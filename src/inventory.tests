@@ -274,6 +274,13 @@ test "ditto marks don't make one row of two" {
   expect network_mistakes(text) == ["3: a quote joins this row to the ones below it"]
 }
 
+test "a quote in the header doesn't take in the rows, though a heading may have two lines" {
+  expect network_mistakes("{header.trim()},\"note\nJawa,Solo\",a,10.0.0.0/8,1,no,core,new\n")
+    == ["1: a quote joins this row to the ones below it"]
+  expect read_islands("island,\"ferry\nor plane\",travel_cost\nJawa,,0\nFlores,,9000000\n")
+    == two_islands()
+}
+
 test "wherever stray quotes fall, every row's network is read or the file is refused" (seed: u32) {
   var rng = random.new(seed)
   separator = if rng.chance(0.5) { "," } else { ";" }

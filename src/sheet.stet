@@ -57,17 +57,26 @@ pub fn each_row(text: Str, required: [Str], optional: [Str], read: fn(Row) fails
   var mistakes = List<Mistake>()
   {
     // A named_reader would stop at a short empty row, or at two extra columns with one heading.
-    var reader = csv.reader(text, csv.guess_separator(text))
+    separator = csv.guess_separator(text)
+    var reader = csv.reader(text, separator)
     var headings = List<Text>()
     if reader.next() { headings = reader.row.map(heading => spelling.key(heading)) }
 
-    check_header(headings, required, optional) catch bad {
+    {
+      // A header that takes in rows has a first line with the required headings, and that one.
+      widths = line_widths(reader.row, separator)
+      refuse_joined_rows(widths, whole_row: max(widths[0], required.size + 1))
+      check_header(headings, required, optional)
+    } catch bad {
       fail Mistakes { all: [Mistake { line: reader.line, message: bad.message }] }
     }
 
     while reader.next() {
       if reader.row.all(cell => spelling.is_blank(cell)) { continue }
-      read(Row(reader.line, headings, reader.row)) catch bad {
+      {
+        refuse_joined_rows(line_widths(reader.row, separator), whole_row: headings.size)
+        read(Row(reader.line, headings, reader.row))
+      } catch bad {
         mistakes.push(Mistake { line: reader.line, message: bad.message })
       }
     }
@@ -76,6 +85,20 @@ pub fn each_row(text: Str, required: [Str], optional: [Str], read: fn(Row) fails
   }
 
   if not mistakes.is_empty() { fail Mistakes { all: mistakes } }
+}
+
+// Two stray quotes, such as ditto marks, make one valid cell of all the rows between them. Unlike
+// with a cell that's meant to have several lines, each line is then as wide as a whole row.
+fn refuse_joined_rows(widths: [Size], whole_row: Size) {
+  if widths.count(width => width == whole_row) > 1 {
+    fail BadRow { message: "a quote joins this row to the ones below it" }
+  }
+}
+
+// How many cells each of the row's lines would have, if no quote held those lines together.
+fn line_widths(cells: [Text], separator: csv.Separator) -> List<Size> {
+  outline = cells.map(cell => if cell.has('\n') { cell } else { "" }).join("{Char(separator)}")
+  outline.split('\n').map(line => line.split(separator).list().size)
 }
 
 fn check_header(headings: [Text], required: [Str], optional: [Str]) {
