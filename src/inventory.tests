@@ -311,3 +311,13 @@ test "a cell may still have several lines, and many commas" {
   text = "{header.trim()},address\nJawa,Solo,\"a,b\",10.0.0.0/8,1,no,\"core,\natm\",{address}\n"
   expect read_networks(text, two_islands()).networks.map(each => each.zones) == [[0, 1]]
 }
+
+test "an empty row above the header is ignored" {
+  expect read_islands(",\nisland,travel_cost\nJawa,0\nFlores,9000000\n") == two_islands()
+}
+
+test "commas in the notes don't hide a header's semicolons" {
+  text =
+    "island;travel_cost;via (bus, ferry, plane, boat)\nJawa;0;bus, ferry\nFlores;9000000;a, b\n"
+  expect read_islands(text) == two_islands()
+}
