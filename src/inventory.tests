@@ -1,3 +1,4 @@
+import csv
 import random
 import unicode
 import ./samples { retyped }
@@ -320,4 +321,25 @@ test "commas in the notes don't hide a header's semicolons" {
   text =
     "island;travel_cost;via (bus, ferry, plane, boat)\nJawa;0;bus, ferry\nFlores;9000000;a, b\n"
   expect read_islands(text) == two_islands()
+}
+
+test "a sheet reads the same, whatever its separator, empty rows and extra columns" (seed: u32) {
+  var rng = random.new(seed)
+  notes = ["", "ferry", "bus, ferry", "a, b, c, d, e", "a; b; c; d; e", "a|b|c|d", "19\" rack"]
+  var rows: List<List<Text>> = [["island", "travel_cost"], ["Jawa", "0"], ["Flores", "9000000"]]
+  for _ in 0..rng.below(3) {
+    column = rng.below(rows[0].size + 1)
+    for edit row in rows { row.insert(column, notes[rng.below(notes.size)]) }
+  }
+
+  for _ in 0..rng.below(3) {
+    rows.insert(rng.below(rows.size + 1), List.filled(rng.between(1, 5), " ".repeat(rng.below(2))))
+  }
+
+  separators: List<csv.Separator> = [',', ';', '\t', '|']
+  for separator in separators {
+    var sheet_file = csv.Writer.for_programs(separator)
+    for row in rows { sheet_file.write_row(row) }
+    expect read_islands(sheet_file.take_text()) == two_islands()
+  }
 }
