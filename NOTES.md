@@ -43,6 +43,8 @@
 - Islands are printed in their file's order, and the branches on each by name.
 - Headings, names and zones are matched whatever their case, the kind and number of their spaces,
   and any characters that can't be seen. A name that shows nothing is blank.
+- The header is the first row that isn't empty. Cells are separated by whichever of a comma, a
+  semicolon, a tab or a bar finds the most of its required headings.
 - Extra columns and empty rows are ignored. A repeated island, a repeated network in one branch, a
   repeated column that's read, and a row with more or fewer cells than the header are refused.
 - A quoted cell may have several lines. But if two of a row's lines each have a whole row's cells,

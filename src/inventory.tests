@@ -323,6 +323,13 @@ test "commas in the notes don't hide a header's semicolons" {
   expect read_islands(text) == two_islands()
 }
 
+test "a missing heading is the only one that's named, whatever the separator" {
+  separator = each(",", ";")
+  expect mistakes_in(() => {
+    _ = read_islands("\"island\"{separator}cost\nJawa{separator}0\n")
+  }) == ["1: the header lacks travel_cost"]
+}
+
 test "a sheet reads the same, whatever its separator, empty rows and extra columns" (seed: u32) {
   var rng = random.new(seed)
   notes = ["", "ferry", "bus, ferry", "a, b, c, d, e", "a; b; c; d; e", "a|b|c|d", "19\" rack"]

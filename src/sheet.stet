@@ -54,16 +54,14 @@ pub fn Row.bad_cell(self, column: Str, complaint: Str) -> BadRow {
 
 // Passes each row to `read`. It carries on past a bad row, so that one run shows them all.
 pub fn each_row(text: Str, required: [Str], optional: [Str], read: fn(Row) fails BadRow) {
+  separator = find_separator(text, required)
   var mistakes = List<Mistake>()
   {
     // A named_reader would stop at a short empty row, or at two extra columns with one heading.
-    separator = csv.guess_separator(text)
     var reader = csv.reader(text, separator)
-    var headings = List<Text>()
-    if reader.next() { headings = reader.row.map(heading => spelling.key(heading)) }
-
+    headings = read_headings(edit reader)
     {
-      // A header that takes in rows has a first line with the required headings, and that one.
+      // If the header has taken in rows, its first line has the required headings and one more.
       widths = line_widths(reader.row, separator)
       refuse_joined_rows(widths, whole_row: max(widths[0], required.size + 1))
       check_header(headings, required, optional)
@@ -71,8 +69,7 @@ pub fn each_row(text: Str, required: [Str], optional: [Str], read: fn(Row) fails
       fail Mistakes { all: [Mistake { line: reader.line, message: bad.message }] }
     }
 
-    while reader.next() {
-      if reader.row.all(cell => spelling.is_blank(cell)) { continue }
+    while next_filled_row(edit reader) {
       {
         refuse_joined_rows(line_widths(reader.row, separator), whole_row: headings.size)
         read(Row(reader.line, headings, reader.row))
@@ -85,6 +82,29 @@ pub fn each_row(text: Str, required: [Str], optional: [Str], read: fn(Row) fails
   }
 
   if not mistakes.is_empty() { fail Mistakes { all: mistakes } }
+}
+
+const separators: List<csv.Separator> = [',', ';', '\t', '|']
+
+// The one that finds the most required headings. A guess from the rows is misled by their notes.
+fn find_separator(text: Str, required: [Str]) -> csv.Separator {
+  separators.max_by(separator => {
+    var reader = csv.reader(text, separator)
+    headings = read_headings(edit reader) catch csv.ParseError(_) { List<Text>() }
+    required.count(column => headings.has(column))
+  }) else panic("there are separators")
+}
+
+fn read_headings(edit reader: csv.Reader) -> List<Text> {
+  if next_filled_row(edit reader) { reader.row.map(heading => spelling.key(heading)) } else { [] }
+}
+
+fn next_filled_row(edit reader: csv.Reader) -> Bool {
+  while reader.next() {
+    if not reader.row.all(cell => spelling.is_blank(cell)) { return true }
+  }
+
+  false
 }
 
 // Two stray quotes, such as ditto marks, make one valid cell of all the rows between them. Unlike
