@@ -35,6 +35,30 @@ test "a row becomes a network" {
   ]
 }
 
+data Listed { is_on_flores: Bool, subnet: u8, devices: Size, is_fixed: Bool, zones: List<u8> }
+
+// The proofs start from what's read, so they can't see a network or a cell that's lost here.
+test "every row is read as it was written" (rows: List<Listed>) {
+  var text = copy header
+  for at, row in rows {
+    place = if row.is_on_flores { "Flores,Ende" } else { "Jawa,Solo" }
+    fixed = if row.is_fixed { "yes" } else { "no" }
+    zones = row.zones.map(zone => "z{zone}").join(" ")
+    text.add("{place},lan {at},10.0.{row.subnet}.0/24,{row.devices},{fixed},{zones}\n")
+  }
+
+  found = read_networks(text, two_islands())
+  expect found.networks.size == rows.size
+  for at, row in rows {
+    network = found.networks[at]
+    expect network.name == "lan {at}" and network.island == if row.is_on_flores { 1 } else { 0 }
+    expect network.span == address_range.read_range("10.0.{row.subnet}.0/24").span
+    expect network.devices == row.devices and network.is_fixed == row.is_fixed
+    expect Set.of(network.zones.map(zone => found.zones[zone]))
+      == Set.of(row.zones.map(zone => "z{zone}"))
+  }
+}
+
 test "a spreadsheet's semicolons, mark, headings, extra columns and empty rows are accepted" {
   text = "\u{feff}Travel_Cost;note; Island\r\n9000000;by ferry, 2 days;Flores\r\n;;\r\n"
   expect read_islands(text) == [Island { name: "Flores", travel_cost: 9_000_000 }]
