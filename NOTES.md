@@ -7,12 +7,20 @@
 - **Two branches that only talk to the data center** still need different addresses, or it can't
   tell them apart. Putting all three in one zone says so. If each branch shares a different zone
   with the data center, their overlap isn't a clash, as is right behind NAT or in separate VRFs.
+  The same goes for a data center with no zone. In example/, Surabaya's cameras and Denpasar's
+  tellers both keep 192.168.2.0/24, though each must reach Jakarta. Should that be a clash?
 - **Should the zones be listed somewhere, as the islands are?** Here any word that looks like a name
   is a zone. So a typo (`coer`), two names run together (`core-atm`) or a stand-in that isn't among
   those refused below (`everywhere`, `0`) can hide a clash, and there's only a warning if just one
   network has it. A list would catch them all, but it's one more thing to fill in.
 - **Should a wildcard mask stop the run?** The spec says "catching". Here it does, since a plan
   that rests on a guessed range could send someone to the wrong island.
+- **Should `/255.255.255.255` always be refused?** After any address but `0.0.0.0` it's read as one
+  host. If it was meant as the wildcard for any host, that hides clashes.
+- **Should a range that isn't private be refused?** Here it's accepted, as some banks use public
+  addresses inside. So `192.186.1.0/24`, typed for `192.168.1.0/24`, hides a clash with no warning.
+- **Should the `zones` column be required?** Headed `zone` or `zona`, it's ignored as an extra one,
+  with no warning. Then all must communicate, so no clash is hidden, but trips may be needless.
 - **What's a device's effort worth beside a trip?** The user gives one price per device, in rupiah.
 
 ## Rules that must always hold
@@ -22,7 +30,7 @@
 3. We're told of every clash between two fixed networks.
 4. We pay for one trip to each island that has work, and for no other trip.
 5. Nobody renumbers a network for nothing: each change names a clash with a network that stays.
-6. A wildcard mask is never taken for a netmask.
+6. A wildcard mask is never taken for a netmask, but for `/255.255.255.255`, which is both.
 7. A plan is only called the cheapest if no plan costs less.
 
 ## Other rules
@@ -51,4 +59,5 @@
   it's refused, since stray quotes or ditto marks have probably joined them.
 - Mistakes in the islands' file are reported before the networks' file is read.
 - A number in a file can be at most 2^56, and renumbering everything must cost less than 2^63.
-- The same files and options always give the same plan.
+- The same files and options always give the same plan. If the search stops early, a larger
+  `--search` usually gives a cheaper one, but may give a slightly dearer one.

@@ -37,14 +37,16 @@ each network:
 | `range` | IPv4 or IPv6, as in `10.1.0.0/24` or `10.1.0.0/255.255.255.0`. A wildcard mask such as `/0.0.0.255`, a missing mask and host bits are refused |
 | `devices` | How many devices would need a new address |
 | `fixed` | `yes` if it can't be renumbered, or else `no` |
-| `zones` | Optional words, such as `core atm`. Networks that share a zone must communicate, and one with no zone must communicate with all. A zone with only one network gets a warning, since it may be a typo |
+| `zones` | Optional words, such as `core atm`. Networks that share a zone must communicate, and one with no zone must communicate with all. Words such as `all`, `n/a` and `core/atm` are refused. A zone with only one network gets a warning, since it may be a typo |
 
 The last line says whether the plan is the cheapest. In a very tangled bank the search may stop
 first, and `--search 500` lets it work ten times as long. A generated bank of 20,000 networks takes
-2 to 9 seconds, and time and memory grow with the square of that number.
+2 to 9 seconds, or about 30 if each is in 20 zones. Time and memory grow with the square of the
+number of networks.
 
 It exits with 0 if the plan resolves every clash, 1 if it lists clashes between fixed networks as
-`UNRESOLVED`, 2 for bad input, and 3 if the output was lost.
+`UNRESOLVED`, 2 for bad input, and 3 if the output couldn't be written. A closed pipe, as with
+`| head`, ends it with 141.
 
 ## What's proved
 For the networks as they were read, wherever the search stops:
@@ -74,8 +76,8 @@ The proofs are about runs that finish. The search's indexes and sums are checked
 slip there would stop the program, and not give a wrong plan.
 
 ## What's only tested
-- Reading the files, including the zones and which networks are fixed. A slip there could hide a
-  clash from all of the proofs.
+- Reading the files, including the zones, which networks are fixed and which names are the same. A
+  slip there could hide a clash from all of the proofs, or count one island as two.
 - That Python gives a range's true addresses, and that every netmask from /1 to /32 is accepted.
 - That the search finishes on small banks, and that the cost is low where it stops early. Plans for
   small banks are also compared with trying every possibility.
