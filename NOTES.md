@@ -1,27 +1,7 @@
 # Notes
 
 ## Open questions
-- **Who must communicate?** The spec doesn't say how that's given. Here each network lists its
-  zones, and all the networks in a zone must communicate. One with no zone must communicate with
-  every other, so leaving something out never hides a clash.
-- **Two branches that only talk to the data center** still need different addresses, or it can't
-  tell them apart. Putting all three in one zone says so. If each branch shares a different zone
-  with the data center, their overlap isn't a clash, as is right behind NAT or in separate VRFs.
-  The same goes for a data center with no zone. In example/, Surabaya's cameras and Denpasar's
-  tellers both keep 192.168.2.0/24, though each must reach Jakarta. Should that be a clash?
-- **Should the zones be listed somewhere, as the islands are?** Here any word that looks like a name
-  is a zone. So a typo (`coer`), two names run together (`core-atm`) or a stand-in that isn't among
-  those refused below (`everywhere`, `0`) can hide a clash, and there's only a warning if just one
-  network has it. A list would catch them all, but it's one more thing to fill in.
-- **Should a wildcard mask stop the run?** The spec says "catching". Here it does, since a plan
-  that rests on a guessed range could send someone to the wrong island.
-- **Should `/255.255.255.255` always be refused?** After any address but `0.0.0.0` it's read as one
-  host. If it was meant as the wildcard for any host, that hides clashes.
-- **Should a range that isn't private be refused?** Here it's accepted, as some banks use public
-  addresses inside. So `192.186.1.0/24`, typed for `192.168.1.0/24`, hides a clash with no warning.
-- **Should the `zones` column be required?** Headed `zone` or `zona`, it's ignored as an extra one,
-  with no warning. Then all must communicate, so no clash is hidden, but trips may be needless.
-- **What's a device's effort worth beside a trip?** The user gives one price per device, in rupiah.
+None.
 
 ## Rules that must always hold
 1. No two networks that we leave unchanged, and that must communicate, share an address, unless
@@ -32,11 +12,16 @@
 5. Nobody renumbers a network for nothing: each change names a clash with a network that stays.
 6. A wildcard mask is never taken for a netmask, but for `/255.255.255.255`, which is both.
 7. A plan is only called the cheapest if no plan costs less.
+8. When we list our zones, no plan rests on a zone outside the list.
+9. If two networks that stay share an address and needn't communicate, but must both reach a third,
+   we're warned of the later one.
+10. A warning changes neither the report nor the exit code.
 
 ## Other rules
 - Two masks are valid both as netmasks and as wildcards. `/0.0.0.0` is always refused.
   `/255.255.255.255` is read as one host, except after `0.0.0.0`, where it's refused.
-- Ranges that aren't private are accepted, and clash like any others.
+- A range that isn't private clashes like any other. Its warning gives it with a prefix length, as
+  the report does. One that's written as IPv6 gets no warning, even in `::ffff:0:0/96`.
 - An IPv4 range overlaps its IPv4-mapped form in `::ffff:0:0/96`. An IPv6 scope, such as `%eth0`,
   doesn't keep two ranges apart.
 - Zones are separated by any kind of space or line break, a comma, a semicolon or a bar. A cell
@@ -44,6 +29,15 @@
 - A zone's name is letters and digits, with `-`, `_` or `.` only inside it. Any other word in the
   cell is refused, such as `core/atm`, `&` or `n/a`. So are `all`, `any`, `semua`, `none`, `tidak`,
   `na`, `null`, `tbd` and `unknown`.
+- `--zones` is written and matched like a zones cell, and is checked before the files are read. A
+  list with no zone, or with a word that a cell would refuse, is bad input. It may have zones that
+  no network has, and a row with no zone is still accepted. A refusal names each of the row's
+  unlisted zones.
+- In rule 9, the third network may stay or change, and the two may be fixed. Each later one gets one
+  warning, in the file's order. It names its first partner in the file, and then the first network
+  in the file that both must reach.
+- A file with no `zones` column gets one warning, even if it has no rows. A blank column gets none.
+- Warnings are printed before the report. A file that's refused gets its mistakes, and no warnings.
 - Two networks of one branch can clash with each other.
 - A network with no devices still takes a trip to renumber.
 - A change's reason is a fixed network if one clashes with it, and otherwise the first in the file
