@@ -39,6 +39,10 @@ each network:
 | `fixed` | `yes` if it can't be renumbered, or else `no` |
 | `zones` | Optional words, such as `core atm`. Networks that share a zone must communicate, and one with no zone must communicate with all. Words such as `all`, `n/a` and `core/atm` are refused. A zone with only one network gets a warning, since it may be a typo |
 
+A misspelled zone hides clashes, so list your zones, as in `--zones "core atm cctv"`. Each row with
+any other zone is then refused. Without that option, a typo such as `coer` in two or more rows is
+taken for a zone, with no warning.
+
 The last line says whether the plan is the cheapest. In a very tangled bank the search may stop
 first, and `--search 500` lets it work ten times as long. A generated bank of 20,000 networks takes
 2 to 9 seconds, or about 30 if each is in 20 zones. Time and memory grow with the square of the

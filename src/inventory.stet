@@ -19,7 +19,8 @@ pub fn read_islands(text: Str) -> List<Island> {
 // `zones` has each zone's name, at the position by which the networks refer to it.
 pub data Inventory { networks: List<Network>, zones: List<Text> }
 
-pub fn read_networks(text: Str, islands: [Island]) -> Inventory {
+// With `listed_zones`, which holds spelling keys, a row that has any other zone is refused.
+pub fn read_networks(text: Str, islands: [Island], listed_zones: Set<Text>? = none) -> Inventory {
   var island_positions = Map<Text, Size>()
   for at, island in islands { island_positions[spelling.key(island.name)] = at }
 
@@ -48,15 +49,19 @@ pub fn read_networks(text: Str, islands: [Island]) -> Inventory {
       span: range.span,
       devices: row.number("devices"),
       is_fixed: row.yes_or_no("fixed"),
-      zones: read_zones(row, edit zone_positions),
+      zones: read_zones(row, listed_zones, edit zone_positions),
     })
   })
 
   Inventory { networks, zones: zone_positions.keys() }
 }
 
-fn read_zones(row: Row, edit positions: Map<Text, Int>) -> List<Int> {
-  names = zone_names.read(row.cell("zones")) catch e { fail row.bad_cell("zones", e.message()) }
+fn read_zones(row: Row, listed_zones: Set<Text>?, edit positions: Map<Text, Int>) -> List<Int> {
+  names = zone_names.read(row.cell("zones")) catch e {
+    fail row.bad_cell("zones", "{e.message()}, or leave it blank to communicate with all")
+  }
+
+  if listed_zones is some(listed) { refuse_unlisted(row, names, listed) }
   var zones = List<Int>()
   for name in names {
     next = positions.size
@@ -64,6 +69,13 @@ fn read_zones(row: Row, edit positions: Map<Text, Int>) -> List<Int> {
   }
 
   zones
+}
+
+fn refuse_unlisted(row: Row, zones: [Text], listed: Set<Text>) {
+  unlisted = zones.filter(zone => not listed.has(zone))
+  if unlisted.is_empty() { return }
+  quoted = Set.of(unlisted).map(zone => "\"{zone}\"")
+  fail row.bad_cell("zones", "has {quoted.join(" and ")}, which --zones doesn't list")
 }
 
 fn refuse_repeat<K: Key + Copy + Owned>(edit lines: Map<K, Size>, key: K, row: Row, column: Str) {

@@ -374,3 +374,33 @@ test "a sheet reads the same, whatever its separator, empty rows and extra colum
     expect read_islands(sheet_file.take_text()) == two_islands()
   }
 }
+
+test "a refusal names each of the row's unlisted zones once" {
+  text = "{header}Jawa,Solo,a,10.0.0.0/8,1,no,Coer atm coer atn\n"
+  listed = Set<Text>.of(["core", "atm"])
+  expect mistakes_in(() => { _ = read_networks(text, two_islands(), listed) })
+    == [`2: zones "Coer atm coer atn" has "coer" and "atn", which --zones doesn't list`]
+}
+
+type Zone = core | atm | cctv | coer
+
+test "a list of zones refuses just the rows that have another, and changes nothing else" (
+  listed: List<Zone>,
+  rows: List<List<Zone>>,
+  seed: u32,
+) {
+  var rng = random.new(seed), text = copy header, refused_lines = List<Text>()
+  for at, zones in rows {
+    cell = retyped(zones.map(zone => zone.name).join(" "), edit rng)
+    text.add("Jawa,Solo,lan {at},10.0.0.0/8,1,no,{cell}\n")
+    if zones.any(zone => not listed.has(zone)) { refused_lines.push("{at + 2}") }
+  }
+
+  list = Set.of(listed.map(zone => "{zone.name}"))
+  mistakes = mistakes_in(() => {
+    found = read_networks(text, two_islands(), list)
+    expect found == read_networks(text, two_islands())
+  })
+
+  expect mistakes.map(mistake => "{mistake.cut(':').0}") == refused_lines
+}

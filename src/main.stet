@@ -1,4 +1,4 @@
-// renumber ISLANDS NETWORKS --device-cost RUPIAH
+// renumber ISLANDS NETWORKS --device-cost RUPIAH [--zones ZONES]
 //
 // Prints which networks to renumber, by island, and the clash that justifies each change.
 import cli
@@ -8,6 +8,7 @@ import ./bank { Bank, Rupiah }
 import ./inventory
 import ./report { Report }
 import ./sheet { Mistakes }
+import ./zone_names
 
 // Finds clashing address ranges, and chooses which networks to renumber at a low cost.
 data Options {
@@ -15,13 +16,15 @@ data Options {
   networks: cli.File,   // CSV with island, branch, network, range, devices, fixed and maybe zones
   device_cost: Rupiah,  // what it costs to renumber one device
   search: u32 = 50,     // how long to look for a cheaper plan, in millions of steps
+  zones: Text?,         // all of the zones, as in "core atm cctv"; a row with another is refused
 }
 
 Options is cli.Cli {
   islands as "ISLANDS",
   networks as "NETWORKS",
   device_cost as "--device-cost RUPIAH",
-  search as "--search N"
+  search as "--search N",
+  zones as "--zones ZONES"
 }
 
 table Outcome | exit_code: u8 {
@@ -40,9 +43,22 @@ fn read_file<T: Owned>(file: cli.File, parse: fn(Str) -> T fails Mistakes) -> T 
   }
 }
 
+fn read_zone_list(list: Str) -> Set<Text> {
+  zones = zone_names.read(list) catch e {
+    fail BadInput { messages: ["--zones \"{list}\" {e.message()}"] }
+  }
+
+  if zones.is_empty() {
+    fail BadInput { messages: ["--zones \"{list}\" has no zone"] }
+  }
+
+  Set.of(zones)
+}
+
 fn load(options: Options) -> Bank {
+  listed_zones = options.zones.map(list => read_zone_list(list))
   islands = read_file(options.islands, text => inventory.read_islands(text))
-  found = read_file(options.networks, text => inventory.read_networks(text, islands))
+  found = read_file(options.networks, text => inventory.read_networks(text, islands, listed_zones))
   for zone in found.lone_zones() {
     complain("warning: only one network is in the zone \"{zone}\"")
   }

@@ -5,10 +5,12 @@ const islands = "island,travel_cost\nJawa,500\nFlores,9000\nAmbon,12000\n"
 const header = "island,branch,network,range,devices,fixed,zones\n"
 const usual = "islands.csv networks.csv --device-cost 100"
 
-fn with_networks(rows: Str, scene: fn()) {
-  files = [("islands.csv", islands), ("networks.csv", "{header}{rows}\n")]
+fn with_files(islands_file: Str, networks_file: Str, scene: fn()) {
+  files = [("islands.csv", islands_file), ("networks.csv", networks_file)]
   scenarios.run(main, autostart: false, files: files.map(x => (x.0, x.1.bytes)), scene)
 }
+
+fn with_networks(rows: Str, scene: fn()) { with_files(islands, "{header}{rows}\n", scene) }
 
 fn refusal(message: Str) -> CommandResult { CommandResult { exit_code: 2, stderr: message } }
 
@@ -146,5 +148,78 @@ test "a sign between zones isn't a zone that networks can share" with scenarios 
   with_networks(rows, () => {
     result = run_command(usual)
     expect result.stdout == "" and result.exit_code == 2
+  })
+}
+
+const two_islands = "island,travel_cost\nJawa,1000\nBali,3000\n"
+const at_ten = "islands.csv networks.csv --device-cost 10"
+
+fn on_two_islands(rows: Str, scene: fn()) { with_files(two_islands, "{header}{rows}\n", scene) }
+
+const nothing_to_do = """
+  No network is to be renumbered.
+
+  Travel: Rp 0 for 0 trips
+  Effort: Rp 0 for 0 devices in 0 networks
+  Total:  Rp 0
+  No plan costs less.
+
+  """
+
+fn with_ubud_in(zone: Str, scene: fn()) {
+  rows = """
+    Jawa,Bogor,tellers,192.168.1.0/24,5,no,core
+    Jawa,Bogor,office,192.168.2.0/24,7,no,core
+    Bali,Ubud,tellers,192.168.1.0/24,4,no,{zone}
+    Bali,Ubud,office,192.168.3.0/24,6,no,{zone}
+    """
+  on_two_islands(rows, scene)
+}
+
+test "a misspelled zone is refused in each row, but only if the zones are listed" with scenarios {
+  stderr = """
+    renumber: networks.csv:4: zones "coer" has "coer", which --zones doesn't list
+    renumber: networks.csv:5: zones "coer" has "coer", which --zones doesn't list
+
+    """
+  with_ubud_in("coer", () => {
+    expect run_command("{at_ten} --zones 'core atm'") == refusal(stderr)
+    expect run_command(at_ten) == CommandResult { stdout: nothing_to_do }
+  })
+}
+
+test "--zones is read like a cell, and may list a zone that no network has" with scenarios {
+  list = each("CORE, atm", "atm|core;core", "atm\u{a0}co\u{200b}re")
+  stdout = """
+    Jawa: one trip at Rp 1,000, 5 devices at Rp 50
+      Renumber Bogor / tellers (192.168.1.0/24), 5 devices
+        clashes with Ubud / tellers (192.168.1.0/24) on Bali, which stays
+
+    Travel: Rp 1,000 for 1 trip
+    Effort: Rp 50 for 5 devices in 1 network
+    Total:  Rp 1,050
+    No plan costs less.
+
+    """
+  with_ubud_in("Core", () => {
+    expect run_command("{at_ten} --zones '{list}'") == CommandResult { stdout }
+  })
+}
+
+test "--zones is refused if it has a word that a cell couldn't" with scenarios {
+  word = each("all", "core/atm", "&")
+  with_ubud_in("core", () => {
+    expect run_command("{at_ten} --zones 'core {word}'") == refusal(
+      "renumber: --zones \"core {word}\" has \"{word}\", which isn't a zone's name; write words "
+        + "such as \"core back-office\"\n"
+    )
+  })
+}
+
+test "--zones is refused if it has no zone, even where no network has one" with scenarios {
+  list = each("", " ", "-", ",")
+  with_ubud_in(each("core", ""), () => {
+    expect run_command("{at_ten} --zones '{list}'")
+      == refusal("renumber: --zones \"{list}\" has no zone\n")
   })
 }

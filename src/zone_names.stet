@@ -42,6 +42,5 @@ fn is_accent(char: Char) -> Bool { unicode.category(char) is :nonspacing_mark | 
 fn is_joiner(char: Char) -> Bool { char is '-' | '_' | '.' }
 
 pub fn NotAZone.message(self) -> Text {
-  "has \"{@word}\", which isn't a zone's name; write words such as \"core back-office\", "
-    + "or leave it blank to communicate with all"
+  "has \"{@word}\", which isn't a zone's name; write words such as \"core back-office\""
 }
