@@ -37,7 +37,7 @@ each network:
 | `range` | IPv4 or IPv6, as in `10.1.0.0/24` or `10.1.0.0/255.255.255.0`. A wildcard mask such as `/0.0.0.255`, a missing mask and host bits are refused |
 | `devices` | How many devices would need a new address |
 | `fixed` | `yes` if it can't be renumbered, or else `no` |
-| `zones` | Optional words, such as `core atm`. Networks that share a zone must communicate, and one with no zone must communicate with all. Words such as `all`, `n/a` and `core/atm` are refused. A zone with only one network gets a warning, since it may be a typo |
+| `zones` | Optional words, such as `core atm`. Networks that share a zone must communicate, and one with no zone must communicate with all. Words such as `all`, `n/a` and `core/atm` are refused. A zone with only one network gets a warning, since it may be a typo. So does a file without this column, since it may be misnamed |
 
 A misspelled zone hides clashes, so list your zones, as in `--zones "core atm cctv"`. Each row with
 any other zone is then refused. Without that option, a typo such as `coer` in two or more rows is

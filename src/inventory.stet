@@ -17,7 +17,7 @@ pub fn read_islands(text: Str) -> List<Island> {
 }
 
 // `zones` has each zone's name, at the position by which the networks refer to it.
-pub data Inventory { networks: List<Network>, zones: List<Text> }
+pub data Inventory { networks: List<Network>, zones: List<Text>, has_zones_column: Bool }
 
 // With `listed_zones`, which holds spelling keys, a row that has any other zone is refused.
 pub fn read_networks(text: Str, islands: [Island], listed_zones: Set<Text>? = none) -> Inventory {
@@ -27,7 +27,7 @@ pub fn read_networks(text: Str, islands: [Island], listed_zones: Set<Text>? = no
   var networks = List<Network>(), zone_positions = Map<Text, Int>()
   var lines = Map<(Size, Text, Text), Size>()
   required = ["island", "branch", "network", "range", "devices", "fixed"]
-  sheet.each_row(text, required, optional: ["zones"], row => {
+  headings = sheet.each_row(text, required, optional: ["zones"], row => {
     island = island_positions.get(spelling.key(row.name("island")))
       else fail row.bad_cell("island", "isn't in the list of islands")
     branch = row.name("branch")
@@ -53,7 +53,7 @@ pub fn read_networks(text: Str, islands: [Island], listed_zones: Set<Text>? = no
     })
   })
 
-  Inventory { networks, zones: zone_positions.keys() }
+  Inventory { networks, zones: zone_positions.keys(), has_zones_column: headings.has("zones") }
 }
 
 fn read_zones(row: Row, listed_zones: Set<Text>?, edit positions: Map<Text, Int>) -> List<Int> {

@@ -5,7 +5,7 @@ import cli
 import io
 import printf
 import ./bank { Bank, Rupiah }
-import ./inventory
+import ./inventory { Inventory }
 import ./report { Report }
 import ./sheet { Mistakes }
 import ./zone_names
@@ -59,9 +59,7 @@ fn load(options: Options) -> Bank {
   listed_zones = options.zones.map(list => read_zone_list(list))
   islands = read_file(options.islands, text => inventory.read_islands(text))
   found = read_file(options.networks, text => inventory.read_networks(text, islands, listed_zones))
-  for zone in found.lone_zones() {
-    complain("warning: only one network is in the zone \"{zone}\"")
-  }
+  warn_of_slips(options.networks, found)
 
   bank = Bank { islands, networks: found.networks, device_cost: options.device_cost }
   if not bank.has_countable_costs() {
@@ -69,6 +67,14 @@ fn load(options: Options) -> Bank {
   }
 
   bank
+}
+
+fn warn_of_slips(file: cli.File, found: Inventory) {
+  if not found.has_zones_column {
+    warn("{file} has no zones column, so every network must communicate with every other")
+  }
+
+  for zone in found.lone_zones() { warn("only one network is in the zone \"{zone}\"") }
 }
 
 fn run(options: Options) -> Outcome {
@@ -85,6 +91,8 @@ fn run(options: Options) -> Outcome {
 
   if found.unresolved.is_empty() { :resolved } else { :unresolved }
 }
+
+fn warn(message: Str) { complain("warning: {message}") }
 
 fn complain(message: Str) { io.print_error("renumber: {printable(message)}") }
 

@@ -223,3 +223,40 @@ test "--zones is refused if it has no zone, even where no network has one" with 
       == refusal("renumber: --zones \"{list}\" has no zone\n")
   })
 }
+
+const no_zones_column = "renumber: warning: networks.csv has no zones column, so every network "
+  + "must communicate with every other\n"
+
+test "a misnamed zones column gets one warning, and a blank one gets none" with scenarios {
+  (heading, cameras, tellers, stderr) = each(
+    ("zone", "cctv", "core", "{no_zones_column}"),
+    ("zones", "", "", ""),
+    (" Zones", "", "", ""),
+  )
+  networks = """
+    island,branch,network,range,devices,fixed,{heading}
+    Jawa,Bogor,cameras,192.168.1.0/24,8,no,{cameras}
+    Bali,Ubud,tellers,192.168.1.0/24,4,no,{tellers}
+    """
+  stdout = """
+    Jawa: one trip at Rp 1,000, 8 devices at Rp 80
+      Renumber Bogor / cameras (192.168.1.0/24), 8 devices
+        clashes with Ubud / tellers (192.168.1.0/24) on Bali, which stays
+
+    Travel: Rp 1,000 for 1 trip
+    Effort: Rp 80 for 8 devices in 1 network
+    Total:  Rp 1,080
+    No plan costs less.
+
+    """
+  with_files(two_islands, networks, () => {
+    expect run_command(at_ten) == CommandResult { stdout, stderr }
+    expect run_command("{at_ten} --zones atm") == CommandResult { stdout, stderr }
+  })
+}
+
+test "a missing zones column is noticed in a file with no rows" with scenarios {
+  with_files(two_islands, "island,branch,network,range,devices,fixed\n", () => {
+    expect run_command(at_ten) == CommandResult { stdout: nothing_to_do, stderr: no_zones_column }
+  })
+}

@@ -53,9 +53,15 @@ pub fn Row.bad_cell(self, column: Str, complaint: Str) -> BadRow {
 }
 
 // Passes each row to `read`. It carries on past a bad row, so that one run shows them all.
-pub fn each_row(text: Str, required: [Str], optional: [Str], read: fn(Row) fails BadRow) {
+// Returns the spelling keys of the file's headings.
+pub fn each_row(
+  text: Str,
+  required: [Str],
+  optional: [Str],
+  read: fn(Row) fails BadRow,
+) -> ignorable List<Text> {
   separator = find_separator(text, required)
-  var mistakes = List<Mistake>()
+  var headings = List<Text>(), mistakes = List<Mistake>()
   {
     // A named_reader would stop at a short empty row, or at two extra columns with one heading.
     var reader = csv.reader(text, separator)
@@ -82,6 +88,7 @@ pub fn each_row(text: Str, required: [Str], optional: [Str], read: fn(Row) fails
   }
 
   if not mistakes.is_empty() { fail Mistakes { all: mistakes } }
+  headings
 }
 
 const separators: List<csv.Separator> = [',', ';', '\t', '|']
