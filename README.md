@@ -34,7 +34,7 @@ each network:
 | Column | Holds |
 |-|-|
 | `island`, `branch`, `network` | Where it is, and its name |
-| `range` | IPv4 or IPv6, as in `10.1.0.0/24` or `10.1.0.0/255.255.255.0`. A wildcard mask such as `/0.0.0.255`, a missing mask and host bits are refused |
+| `range` | IPv4 or IPv6, as in `10.1.0.0/24` or `10.1.0.0/255.255.255.0`. A wildcard mask such as `/0.0.0.255`, a missing mask and host bits are refused. IPv4 that isn't wholly inside 10.0.0.0/8, 172.16.0.0/12, 192.168.0.0/16 or 100.64.0.0/10 gets a warning, since it may be a typo |
 | `devices` | How many devices would need a new address |
 | `fixed` | `yes` if it can't be renumbered, or else `no` |
 | `zones` | Optional words, such as `core atm`. Networks that share a zone must communicate, and one with no zone must communicate with all. Words such as `all`, `n/a` and `core/atm` are refused. A zone with only one network gets a warning, since it may be a typo. So does a file without this column, since it may be misnamed |

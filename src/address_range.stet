@@ -73,6 +73,26 @@ fn is_wildcard(range: Str, mask: Str) -> Bool {
   (mask.has('.') and not is_netmask) or range == "0.0.0.0/255.255.255.255"
 }
 
+const private_blocks: List<Span> = [
+  ipv4_block(10, 0, length: 8),
+  ipv4_block(172, 16, length: 12),
+  ipv4_block(192, 168, length: 16),
+  ipv4_block(100, 64, length: 10),
+]
+
+// The addresses of a.b.0.0/length, numbered as in a Reading.
+fn ipv4_block(a: Int, b: Int, length: Int) -> Span {
+  first = i128.min_value() + (0xffff << 32) + (a << 24) + (b << 16)
+  Span { first, last: first + (1 << (32 - length)) - 1 }
+}
+
+// Whether it's written as IPv4, and isn't wholly inside one private block. Only the text tells an
+// IPv4 range from its IPv6 form.
+pub fn Range.is_public_ipv4(self) -> Bool {
+  not @text.has(':')
+    and not private_blocks.any(block => block.first <= @span.first and @span.last <= block.last)
+}
+
 pub fn RangeError.message(self) -> Text {
   match self {
     :not_a_range => "isn't an address range, such as 10.1.0.0/24 or 10.1.0.0/255.255.255.0"

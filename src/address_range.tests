@@ -83,3 +83,41 @@ test "an IPv6 scope doesn't keep two ranges apart" {
 test "any text is read or refused" (text: Text, mask: Text) {
   _ = read_range("{text}/{mask}") catch _ { return }
 }
+
+// This goes by the address's bytes, and shares nothing with the code.
+fn model_is_private(first: Int, length: Int) -> Bool {
+  match u32(first).be_bytes() {
+    [10, _, _, _] => length >= 8
+    [172, 16..=31, _, _] => length >= 12
+    [192, 168, _, _] => length >= 16
+    [100, 64..=127, _, _] => length >= 10
+    else => false
+  }
+}
+
+fn expect_private_as_modeled(address: Int) {
+  for length in 0..=32 {
+    size = 1 << (32 - length)
+    first = address / size * size
+    expect read_range("{dotted(first)}/{length}").is_public_ipv4()
+      == not model_is_private(first, length)
+  }
+}
+
+test "a range is private just if it's wholly inside a block, at each block's edges" {
+  (a, b) =
+    each((10, 0), (11, 0), (172, 16), (172, 32), (192, 168), (192, 169), (100, 64), (100, 128))
+  expect_private_as_modeled((a << 24) + (b << 16) - each(0, 1))
+}
+
+test "and anywhere else" (address: u32) { expect_private_as_modeled(address) }
+
+test "other ranges that are reserved aren't private" {
+  range = each("127.0.0.0/8", "169.254.0.0/16", "192.0.2.0/24", "198.18.0.0/15", "240.0.0.0/4")
+  expect read_range(range).is_public_ipv4()
+}
+
+test "a range that's written as IPv6 isn't public IPv4, even if it stands for that" {
+  range = each("2001:db8::/32", "fd00::/8", "::/0", "::ffff:192.186.1.0/120", "::ffff:0:0/96")
+  expect not read_range(range).is_public_ipv4()
+}

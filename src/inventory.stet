@@ -16,8 +16,15 @@ pub fn read_islands(text: Str) -> List<Island> {
   islands
 }
 
-// `zones` has each zone's name, at the position by which the networks refer to it.
-pub data Inventory { networks: List<Network>, zones: List<Text>, has_zones_column: Bool }
+pub data Inventory {
+  networks: List<Network>,
+  zones: List<Text>,  // Each zone's name, at the position by which the networks refer to it.
+  has_zones_column: Bool,
+  public_ranges: List<PublicRange>,
+}
+
+// A mistyped address would likely be one, and would hide clashes.
+pub data PublicRange { line: Size, text: Text }
 
 // With `listed_zones`, which holds spelling keys, a row that has any other zone is refused.
 pub fn read_networks(text: Str, islands: [Island], listed_zones: Set<Text>? = none) -> Inventory {
@@ -25,7 +32,7 @@ pub fn read_networks(text: Str, islands: [Island], listed_zones: Set<Text>? = no
   for at, island in islands { island_positions[spelling.key(island.name)] = at }
 
   var networks = List<Network>(), zone_positions = Map<Text, Int>()
-  var lines = Map<(Size, Text, Text), Size>()
+  var lines = Map<(Size, Text, Text), Size>(), public_ranges = List<PublicRange>()
   required = ["island", "branch", "network", "range", "devices", "fixed"]
   headings = sheet.each_row(text, required, optional: ["zones"], row => {
     island = island_positions.get(spelling.key(row.name("island")))
@@ -41,6 +48,10 @@ pub fn read_networks(text: Str, islands: [Island], listed_zones: Set<Text>? = no
       fail row.bad_cell("range", e.message())
     }
 
+    if range.is_public_ipv4() {
+      public_ranges.push(PublicRange { line: row.line, text: range.text })
+    }
+
     networks.push(Network {
       branch,
       name,
@@ -53,7 +64,8 @@ pub fn read_networks(text: Str, islands: [Island], listed_zones: Set<Text>? = no
     })
   })
 
-  Inventory { networks, zones: zone_positions.keys(), has_zones_column: headings.has("zones") }
+  has_zones_column = headings.has("zones")
+  Inventory { networks, zones: zone_positions.keys(), has_zones_column, public_ranges }
 }
 
 fn read_zones(row: Row, listed_zones: Set<Text>?, edit positions: Map<Text, Int>) -> List<Int> {

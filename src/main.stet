@@ -74,6 +74,10 @@ fn warn_of_slips(file: cli.File, found: Inventory) {
     warn("{file} has no zones column, so every network must communicate with every other")
   }
 
+  for range in found.public_ranges {
+    warn("{file}:{range.line}: {range.text} isn't a private range")
+  }
+
   for zone in found.lone_zones() { warn("only one network is in the zone \"{zone}\"") }
 }
 

@@ -260,3 +260,52 @@ test "a missing zones column is noticed in a file with no rows" with scenarios {
     expect run_command(at_ten) == CommandResult { stdout: nothing_to_do, stderr: no_zones_column }
   })
 }
+
+test "a range that isn't private is accepted, with a warning" with scenarios {
+  rows = "Jawa,Bogor,tellers,192.168.1.0/24,5,no,\nBali,Ubud,tellers,192.186.1.0/24,4,no,"
+  stderr = "renumber: warning: networks.csv:3: 192.186.1.0/24 isn't a private range\n"
+  on_two_islands(rows, () => {
+    expect run_command(at_ten) == CommandResult { stdout: nothing_to_do, stderr }
+  })
+}
+
+test "so is one that's only partly private, and it still clashes" with scenarios {
+  rows = "Jawa,Jakarta,data center,172.0.0.0/11,400,yes,\nBali,Ubud,tellers,172.16.1.0/24,4,no,"
+  stdout = """
+    Bali: one trip at Rp 3,000, 4 devices at Rp 40
+      Renumber Ubud / tellers (172.16.1.0/24), 4 devices
+        clashes with Jakarta / data center (172.0.0.0/11) on Jawa, which is fixed
+
+    Travel: Rp 3,000 for 1 trip
+    Effort: Rp 40 for 4 devices in 1 network
+    Total:  Rp 3,040
+    No plan costs less.
+
+    """
+  stderr = "renumber: warning: networks.csv:2: 172.0.0.0/11 isn't a private range\n"
+  on_two_islands(rows, () => {
+    expect run_command(at_ten) == CommandResult { stdout, stderr }
+  })
+}
+
+test "each row with such a range is warned of by its line, even one that changes" with scenarios {
+  rows = """
+    Jawa,"Bogor
+    Barat",a,11.0.0.0/8,1,no,
+
+    Bali,Ubud,a,11.0.0.0/255.0.0.0,1,no,
+    """
+  stderr = """
+    renumber: warning: networks.csv:2: 11.0.0.0/8 isn't a private range
+    renumber: warning: networks.csv:5: 11.0.0.0/8 isn't a private range
+
+    """
+  on_two_islands(rows, () => { expect run_command(at_ten).stderr == stderr })
+}
+
+test "a file that's refused gets no warnings" with scenarios {
+  on_two_islands("Jawa,Bogor,a,11.0.0.0/8,1,no,\nBali,Ubud,a,10.0.0.0/8,1,maybe,", () => {
+    expect run_command(at_ten)
+      == refusal("renumber: networks.csv:3: fixed \"maybe\" isn't yes or no\n")
+  })
+}
