@@ -43,6 +43,15 @@ A misspelled zone hides clashes, so list your zones, as in `--zones "core atm cc
 any other zone is then refused. Without that option, a typo such as `coer` in two or more rows is
 taken for a zone, with no warning.
 
+Two networks that needn't communicate may keep the same addresses. But if a third must reach both,
+it can't tell them apart, so the later one gets a warning. The example has one:
+
+    renumber: warning: Denpasar / tellers (192.168.2.0/24) on Bali shares addresses with Surabaya / cameras (192.168.2.0/24) on Jawa, and both must reach Jakarta / data center (10.0.0.0/16) on Jawa
+
+Such a pair only works behind NAT or in separate VRFs. Giving the two a common zone makes the plan
+part them, unless both are fixed. Warnings go to standard error, and change neither the report nor
+the exit code.
+
 The last line says whether the plan is the cheapest. In a very tangled bank the search may stop
 first, and `--search 500` lets it work ten times as long. A generated bank of 20,000 networks takes
 2 to 9 seconds, or about 30 if each is in 20 zones. Time and memory grow with the square of the

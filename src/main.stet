@@ -88,6 +88,7 @@ fn run(options: Options) -> Outcome {
   }
 
   found = Report(bank, Int(options.search) * 1_000_000)
+  for message in found.warnings() { warn(message) }
   io.with_stdout(add => found.each_line(line => add("{printable(line)}\n"))) catch e {
     complain("the output is incomplete: {e}")
     return :output_lost

@@ -309,3 +309,68 @@ test "a file that's refused gets no warnings" with scenarios {
       == refusal("renumber: networks.csv:3: fixed \"maybe\" isn't yes or no\n")
   })
 }
+
+fn with_ubud_tellers_in(zones: Str, scene: fn()) {
+  rows = """
+    Jawa,Jakarta,data center,10.0.0.0/16,400,yes,
+    Jawa,Bogor,cameras,192.168.2.0/24,8,no,cctv
+    Jawa,Bogor,tellers,192.168.1.0/24,5,no,core
+    Bali,Ubud,tellers,192.168.2.0/25,4,no,{zones}
+    Bali,Ubud,cameras,192.168.3.0/24,6,no,cctv
+    """
+  on_two_islands(rows, scene)
+}
+
+test "two networks that the data center can't tell apart stay, with a warning" with scenarios {
+  stderr = "renumber: warning: Ubud / tellers (192.168.2.0/25) on Bali shares addresses with "
+    + "Bogor / cameras (192.168.2.0/24) on Jawa, and both must reach "
+    + "Jakarta / data center (10.0.0.0/16) on Jawa\n"
+  with_ubud_tellers_in("core", () => {
+    expect run_command(at_ten) == CommandResult { stdout: nothing_to_do, stderr }
+  })
+}
+
+test "a common zone makes the plan part them" with scenarios {
+  with_ubud_tellers_in("core cctv", () => {
+    result = run_command(at_ten)
+    expect result.stdout.contains("Renumber Bogor / cameras") and result.stderr == ""
+  })
+}
+
+test "the network that both must reach may be one that changes" with scenarios {
+  rows = """
+    Jawa,Bogor,cameras,192.168.2.0/24,8,no,cctv
+    Bali,Ubud,tellers,192.168.2.0/24,4,no,core
+    Jawa,Jakarta,ledger,10.0.0.0/24,50,yes,core
+    Jawa,Jakarta,monitoring,10.0.0.0/25,3,no,core cctv
+    """
+  stdout = """
+    Jawa: one trip at Rp 1,000, 3 devices at Rp 30
+      Renumber Jakarta / monitoring (10.0.0.0/25), 3 devices
+        clashes with Jakarta / ledger (10.0.0.0/24) on Jawa, which is fixed
+
+    Travel: Rp 1,000 for 1 trip
+    Effort: Rp 30 for 3 devices in 1 network
+    Total:  Rp 1,030
+    No plan costs less.
+
+    """
+  stderr = "renumber: warning: Ubud / tellers (192.168.2.0/24) on Bali shares addresses with "
+    + "Bogor / cameras (192.168.2.0/24) on Jawa, and both must reach "
+    + "Jakarta / monitoring (10.0.0.0/25) on Jawa\n"
+  on_two_islands(rows, () => {
+    expect run_command(at_ten) == CommandResult { stdout, stderr }
+  })
+}
+
+test "a name can't add a line to a warning" with scenarios {
+  rows = """
+    Jawa,"x
+    y",a,10.0.0.0/8,1,no,core cctv
+    Jawa,Bogor,a,192.168.2.0/24,1,no,cctv
+    Bali,Ubud,a,192.168.2.0/24,1,no,core
+    """
+  on_two_islands(rows, () => {
+    expect run_command(at_ten).stderr.ends_with("must reach x\u{fffd}y / a (10.0.0.0/8) on Jawa\n")
+  })
+}

@@ -1,6 +1,7 @@
 // Words a plan for the people who will carry it out.
 import ./bank { Bank }
 import ./costs { Bill, Trip, effort_cost, renumbered_devices, total_cost, travel_cost }
+import ./lookalikes { Lookalike }
 import ./plan { Decision, Pair }
 import ./savings
 import ./spelling
@@ -11,6 +12,7 @@ pub type Report {
   decisions: List<Decision>,
   bill: Bill,
   pub readonly unresolved: List<Pair>,
+  lookalikes: List<Lookalike>,
   is_cheapest: Bool,
 }
   claim plan.is_allowed(@bank.networks, @decisions)
@@ -27,7 +29,15 @@ pub fn Report.new(take bank: Bank, search_steps: Size) -> Report uses nothing {
   decisions = plan.decide(bank.networks, proposal.keep)
   bill = costs.bill(bank, decisions)
   unresolved = plan.fixed_clashes(bank.networks)
-  Report { bank, decisions, bill, unresolved, is_cheapest: proposal.is_cheapest }
+  alike = lookalikes.find(bank.networks, decisions)
+  Report { bank, decisions, bill, unresolved, lookalikes: alike, is_cheapest: proposal.is_cheapest }
+}
+
+pub fn Report.warnings(self) -> List<Text> { @lookalikes.map(alike => warning(@bank, alike)) }
+
+fn warning(bank: Bank, alike: Lookalike) -> Text {
+  "{located(bank, alike.later)} shares addresses with {located(bank, alike.partner)}, "
+    + "and both must reach {located(bank, alike.third)}"
 }
 
 // The lines aren't collected, since a few thousand fixed networks can have millions of clashes.

@@ -1,6 +1,6 @@
 import random
 import ./bank { Island, Network }
-import ./samples { bank_of, model_clash, network, random_bank, retyped }
+import ./samples { bank_of, model_clash, model_lookalikes, network, random_bank, retyped }
 
 fn lines_of(report: Report) -> List<Text> {
   var lines = List<Text>()
@@ -112,4 +112,15 @@ test "every line is as a plain model words it" (seed: u32) {
   bank = named_bank(seed)
   report = Report(bank, 10_000_000)
   expect lines_of(report) == model_report(bank, report.decisions)
+}
+
+test "so is every warning" (seed: u32) {
+  bank = named_bank(seed)
+  report = Report(bank, 10_000_000)
+  expect report.warnings() == model_lookalikes(bank.networks, report.decisions).map(alike => {
+    later = model_place(bank, bank.networks[alike.later])
+    partner = model_place(bank, bank.networks[alike.partner])
+    third = model_place(bank, bank.networks[alike.third])
+    "{later} shares addresses with {partner}, and both must reach {third}"
+  })
 }

@@ -2,6 +2,8 @@
 import random
 import unicode
 import ./bank { Bank, Island, Network, Rupiah, Span }
+import ./lookalikes { Lookalike }
+import ./plan { Decision }
 import ./rivals { Graph }
 
 pub fn network(
@@ -49,11 +51,34 @@ pub fn random_bank(seed: Int) -> Bank {
   bank_of(travel_costs, networks, device_cost: rng.below(4))
 }
 
-// This is written from the spec, and shares nothing with the code.
-pub fn model_clash(a: Network, b: Network) -> Bool {
-  are_apart = a.span.last < b.span.first or b.span.last < a.span.first
-  are_linked = a.zones == [] or b.zones == [] or Set.of(a.zones).has_any(Set.of(b.zones))
-  are_linked and not are_apart
+// The models are written from the spec, and share nothing with the code.
+pub fn model_clash(a: Network, b: Network) -> Bool { are_linked(a, b) and not are_apart(a, b) }
+
+fn are_apart(a: Network, b: Network) -> Bool {
+  a.span.last < b.span.first or b.span.last < a.span.first
+}
+
+fn are_linked(a: Network, b: Network) -> Bool {
+  a.zones == [] or b.zones == [] or Set.of(a.zones).has_any(Set.of(b.zones))
+}
+
+// Tries every three networks, and keeps the first match for each later one.
+pub fn model_lookalikes(networks: [Network], decisions: [Decision]) -> List<Lookalike> {
+  var found = List<Lookalike>()
+  for later, a in networks {
+    for partner, b in networks[..later] {
+      if decisions[later] != :keep or decisions[partner] != :keep { continue }
+      if are_apart(a, b) or are_linked(a, b) { continue }
+      for third, c in networks {
+        if third != later and third != partner and are_linked(a, c) and are_linked(b, c) {
+          found.push(Lookalike { later, partner, third })
+        }
+      }
+    }
+  }
+
+  found.dedup_by(alike => alike.later)
+  found
 }
 
 pub fn random_graph(seed: Int, size: Size) -> Graph {
