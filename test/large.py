@@ -1,5 +1,5 @@
 #!/usr/bin/env python3
-"""Runs $PROGRAM on large generated banks, and checks each printed plan against the input."""
+"""Runs $PROGRAM on large generated banks, and checks each printed plan and its warnings against the input."""
 import ipaddress
 import os
 import random
@@ -41,10 +41,10 @@ def run(travel, networks):
             fixed = "yes" if n.fixed else "no"
             file.write(f"I{n.island},B{at},lan,{n.range},{n.devices},{fixed},{' '.join(sorted(n.zones))}\n")
     command = [os.environ["PROGRAM"], "islands.csv", "networks.csv", f"--device-cost={DEVICE_COST}"]
-    return subprocess.run(command, capture_output=True, text=True)
+    return subprocess.run(command, capture_output=True, text=True, timeout=120)
 
 
-def clashes_among(networks, positions):
+def overlaps_among(networks, positions):
     """Two ranges only overlap if one holds the other, so it's enough to look up each one's supernets."""
     by_range = defaultdict(list)
     for at in positions:
@@ -54,8 +54,29 @@ def clashes_among(networks, positions):
         for a in positions
         for length in range(networks[a].range.prefixlen + 1)
         for b in by_range.get(networks[a].range.supernet(new_prefix=length), [])
-        if a != b and clash(networks[a], networks[b])
+        if a != b
     }
+
+
+def expected_lookalikes(networks, overlaps):
+    """Each later network, with its first partner and the first network that both must reach."""
+    members = defaultdict(set)
+    for at, network in enumerate(networks):
+        for zone in network.zones:
+            members[zone].add(at)
+
+    found = {}
+    for partner, later in sorted(overlaps):
+        a, b = networks[partner].zones, networks[later].zones
+        if later not in found and not a & b:
+            if thirds := [at for x in a for y in b for at in members[x] & members[y]]:
+                found[later] = (later, partner, min(thirds))
+    return sorted(found.values())
+
+
+def printed_lookalikes(result):
+    pattern = r"^renumber: warning: B(\d+) .* shares addresses with B(\d+) .* both must reach B(\d+) "
+    return [tuple(map(int, match)) for match in re.findall(pattern, result.stderr, re.MULTILINE)]
 
 
 def check(draw, count, last_line):
@@ -79,7 +100,10 @@ def check(draw, count, last_line):
     for at, other in changed.items():
         assert not networks[at].fixed and other not in changed and clash(networks[at], networks[other])
 
-    remaining = clashes_among(networks, [at for at in range(count) if at not in changed])
+    overlaps = overlaps_among(networks, [at for at in range(count) if at not in changed])
+    assert printed_lookalikes(result) == expected_lookalikes(networks, overlaps) != []
+
+    remaining = [(a, b) for a, b in overlaps if clash(networks[a], networks[b])]
     reported = re.findall(r"^  B(\d+) .* clashes with B(\d+) ", result.stdout, re.MULTILINE)
     assert all(networks[a].fixed and networks[b].fixed for a, b in remaining)
     assert sorted((int(a), int(b)) for a, b in reported) == sorted(remaining)
@@ -90,5 +114,15 @@ def check(draw, count, last_line):
     assert f"Total:  Rp {total:,}\n{last_line}" in result.stdout, result.stdout[-300:]
 
 
+def check_all_overlapping(count):
+    """Every pair overlaps and stays, and only the last has a third. A search for each pair's would take hours."""
+    networks = [Network(0, "192.168.1.0/24", 1, False, {f"z{at}"}) for at in range(count - 1)]
+    networks.append(Network(0, "10.0.0.0/8", 1, False, networks[-1].zones | networks[-2].zones))
+    result = run([1], networks)
+    assert result.returncode == 0 and result.stdout.startswith("No network is to be renumbered.")
+    assert printed_lookalikes(result) == [(count - 2, count - 3, count - 1)]
+
+
+check_all_overlapping(20_000)
 check(typical, 20_000, "No plan costs less.")
 check(tangled, 2_000, "The search stopped at its limit")
