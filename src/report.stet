@@ -19,6 +19,7 @@ pub type Report {
   claim plan.is_justified(@bank.networks, @decisions)
   claim @bill == costs.bill(@bank, @decisions) and @bill.adds_up(@bank, @decisions)
   claim @unresolved == plan.fixed_clashes(@bank.networks)
+  claim lookalikes.is_full_list(@bank.networks, @decisions, @lookalikes)
   claim if @is_cheapest { costs.costs_least(@bank, @decisions) }
 
 // With no clock or fresh random numbers, the same bank and steps always give the same plan.
@@ -33,7 +34,12 @@ pub fn Report.new(take bank: Bank, search_steps: Size) -> Report uses nothing {
   Report { bank, decisions, bill, unresolved, lookalikes: alike, is_cheapest: proposal.is_cheapest }
 }
 
-pub fn Report.warnings(self) -> List<Text> { @lookalikes.map(alike => warning(@bank, alike)) }
+pub fn Report.warnings(self) -> List<Text> {
+  claim result.size == @lookalikes.size
+  claim every at in 0..result.size { result[at] == warning(@bank, @lookalikes[at]) }
+
+  @lookalikes.map(alike => warning(@bank, alike))
+}
 
 fn warning(bank: Bank, alike: Lookalike) -> Text {
   "{located(bank, alike.later)} shares addresses with {located(bank, alike.partner)}, "
