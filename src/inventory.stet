@@ -28,6 +28,14 @@ pub data PublicRange { line: Size, text: Text }
 
 // With `listed_zones`, which holds spelling keys, a row that has any other zone is refused.
 pub fn read_networks(text: Str, islands: [Island], listed_zones: Set<Text>? = none) -> Inventory {
+  claim if succeeds and listed_zones is some(listed) {
+    every network in result.networks {
+      every zone in network.zones {
+        0 <= zone < result.zones.size and listed.has(result.zones[zone])
+      }
+    }
+  }
+
   var island_positions = Map<Text, Size>()
   for at, island in islands { island_positions[spelling.key(island.name)] = at }
 
@@ -35,6 +43,11 @@ pub fn read_networks(text: Str, islands: [Island], listed_zones: Set<Text>? = no
   var lines = Map<(Size, Text, Text), Size>(), public_ranges = List<PublicRange>()
   required = ["island", "branch", "network", "range", "devices", "fixed"]
   headings = sheet.each_row(text, required, optional: ["zones"], row => {
+    invariant are_listed(zone_positions, listed_zones)
+    invariant every network in networks {
+      every zone in network.zones { 0 <= zone < zone_positions.size }
+    }
+
     island = island_positions.get(spelling.key(row.name("island")))
       else fail row.bad_cell("island", "isn't in the list of islands")
     branch = row.name("branch")
@@ -68,7 +81,21 @@ pub fn read_networks(text: Str, islands: [Island], listed_zones: Set<Text>? = no
   Inventory { networks, zones: zone_positions.keys(), has_zones_column, public_ranges }
 }
 
+// Every zone so far is on the list, if there is one, and has a position among them.
+spec fn are_listed(positions: Map<Text, Int>, listed_zones: Set<Text>?) -> Bool {
+  every name, zone in positions {
+    0 <= zone < positions.size
+      and if listed_zones is some(listed) { listed.has(name) } else { true }
+  }
+}
+
 fn read_zones(row: Row, listed_zones: Set<Text>?, edit positions: Map<Text, Int>) -> List<Int> {
+  proved require are_listed(positions, listed_zones)
+  claim are_listed(positions, listed_zones) and positions.size >= old positions.size
+  claim if succeeds {
+    every zone in result { 0 <= zone < positions.size }
+  }
+
   names = zone_names.read(row.cell("zones")) catch e {
     fail row.bad_cell("zones", "{e.message()}, or leave it blank to communicate with all")
   }
@@ -76,6 +103,9 @@ fn read_zones(row: Row, listed_zones: Set<Text>?, edit positions: Map<Text, Int>
   if listed_zones is some(listed) { refuse_unlisted(row, names, listed) }
   var zones = List<Int>()
   for name in names {
+    invariant are_listed(positions, listed_zones)
+    invariant every zone in zones { 0 <= zone < positions.size }
+
     next = positions.size
     zones.push_unique(positions.get_or_insert(name, next))
   }
@@ -84,6 +114,8 @@ fn read_zones(row: Row, listed_zones: Set<Text>?, edit positions: Map<Text, Int>
 }
 
 fn refuse_unlisted(row: Row, zones: [Text], listed: Set<Text>) {
+  claim succeeds == every zone in zones { listed.has(zone) }
+
   unlisted = zones.filter(zone => not listed.has(zone))
   if unlisted.is_empty() { return }
   quoted = Set.of(unlisted).map(zone => "\"{zone}\"")
