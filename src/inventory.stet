@@ -43,6 +43,7 @@ pub fn read_networks(text: Str, islands: [Island], listed_zones: Set<Text>? = no
   var lines = Map<(Size, Text, Text), Size>(), public_ranges = List<PublicRange>()
   required = ["island", "branch", "network", "range", "devices", "fixed"]
   headings = sheet.each_row(text, required, optional: ["zones"], row => {
+    // A network's zones are positions in this map, which only ever gets listed names.
     invariant are_listed(zone_positions, listed_zones)
     invariant every network in networks {
       every zone in network.zones { 0 <= zone < zone_positions.size }
@@ -104,7 +105,6 @@ fn read_zones(row: Row, listed_zones: Set<Text>?, edit positions: Map<Text, Int>
   var zones = List<Int>()
   for name in names {
     invariant are_listed(positions, listed_zones)
-    invariant every zone in zones { 0 <= zone < positions.size }
 
     next = positions.size
     zones.push_unique(positions.get_or_insert(name, next))

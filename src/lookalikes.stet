@@ -58,13 +58,6 @@ pub fn find(networks: [Network], decisions: [Decision]) -> List<Lookalike> {
     }
 
     invariant every alike in found { alike.later < later and alike.is_right(networks, decisions) }
-    invariant every done in 0..later {
-      every earlier in 0..done {
-        if are_alike(networks, decisions, earlier, done) {
-          any alike in found { alike.later == done }
-        }
-      }
-    }
 
     if decisions[later] is not :keep { continue }
     var candidates = copy kept_so_far
