@@ -32,14 +32,15 @@ None.
 - `--zones` is written and matched like a zones cell, and is checked before the files are read. A
   list with no zone, or with a word that a cell would refuse, is bad input. It may have zones that
   no network has, and a row with no zone is still accepted. A refusal names each of the row's
-  unlisted zones.
+  unlisted zones. If the option is repeated, the last list counts.
 - In rule 9, the third network may stay or change, and the two may be fixed. Each later one gets one
   warning, in the file's order. It names its first partner in the file, and then the first network
   in the file that both must reach.
 - A file with no `zones` column gets one warning, even if it has no rows. A blank column gets none.
-- Warnings are printed before the report. A file that's refused gets its mistakes, and no warnings.
+- Warnings are printed before the report. A file with mistakes in it gets those, and no warnings.
 - Two networks of one branch can clash with each other.
-- A network with no devices still takes a trip to renumber.
+- Every device costs the same, `--device-cost`. A network with no devices still takes a trip to
+  renumber.
 - A change's reason is a fixed network if one clashes with it, and otherwise the first in the file
   that stays.
 - Islands are printed in their file's order, and the branches on each by name.

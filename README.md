@@ -73,6 +73,9 @@ For the networks as they were read, wherever the search stops:
   and each renumbered network and device, once.
 - The verdict is only "No plan costs less" if that's true of every plan that changes no fixed
   network, and leaves no clash but those between fixed networks. The lemmas are in src/proofs/.
+- If two networks that stay share an address and needn't communicate, but must both reach a third,
+  the later one is found, once, with its first partner and the first network that both must reach.
+  No other is found. Each gets one warning, whose wording and printing are only tested.
 
 As the input is read:
 - A range with no mask, or with the wildcard mask for any length from /1 to /32, is refused,
@@ -81,19 +84,23 @@ As the input is read:
   `000.0.0.255`, is only tested.
 - A range that's accepted has just the addresses that Python gave. One with a prefix length is
   accepted if Python reads it and finds no host bits.
+- Given a list of zones, the reader never returns a network with a zone outside it. That the list is
+  what `--zones` said, and that just the rows with another zone are refused, is only tested.
 - The check for costs that are too large fails just when the devices, or the cost of visiting every
   island and renumbering everything, would reach 2^63.
 
 ## What's checked as it runs
 The proofs are about runs that finish. The search's indexes and sums are checked as it runs, so a
-slip there would stop the program, and not give a wrong plan.
+slip there would stop the program, and not give a wrong plan. So are the indexes in the search for
+networks that a third can't tell apart.
 
 ## What's only tested
 - Reading the files, including the zones, which networks are fixed and which names are the same. A
   slip there could hide a clash from all of the proofs, or count one island as two.
 - That Python gives a range's true addresses, and that every netmask from /1 to /32 is accepted.
+- The warnings of a range that isn't private, a missing `zones` column and a zone with one network.
 - That the search finishes on small banks, and that the cost is low where it stops early. Plans for
   small banks are also compared with trying every possibility.
 - The report's other lines, their order, printing it all and the exit codes. Whole reports are
-  compared with a plain model, and a script checks the printed plan for 20,000 networks against its
-  input.
+  compared with a plain model, and a script checks the printed plan for 20,000 networks, and its
+  warnings of shared addresses, against its input.
