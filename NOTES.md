@@ -1,7 +1,9 @@
 # Notes
 
 ## Open questions
-None.
+- Should a row with a blank `new_prefix` be refused if its old length is /0, or is too small for its
+  devices? For now only a length that's written in the column is checked, so a sheet that's accepted
+  without the column is also accepted with `--pool`. Such a row asks for its old length.
 
 ## Rules that must always hold
 1. No two networks that we leave unchanged, and that must communicate, share an address, unless
@@ -16,6 +18,11 @@ None.
 9. If two networks that stay share an address and needn't communicate, but must both reach a third,
    we're warned of the later one.
 10. A warning changes neither the report nor the exit code.
+11. Each new range is a valid network of the length asked for, inside the pool. It shares no address
+    with any range in the sheet, or with another new range.
+12. We're only told NO ROOM if there's no way to fit all of the new ranges into the pool's free
+    addresses of their kind.
+13. The pool never changes which networks are renumbered, or the costs.
 
 ## Other rules
 - Two masks are valid both as netmasks and as wildcards. `/0.0.0.0` is always refused.
@@ -38,6 +45,13 @@ None.
   in the file that both must reach.
 - A file with no `zones` column gets one warning, even if it has no rows. A blank column gets none.
 - Warnings are printed before the report. A file with mistakes in it gets those, and no warnings.
+- `--pool` is checked after `--zones` and before the files are read, and only its first mistake is
+  reported. Any kind of space or line break separates its ranges. If the option is repeated, the
+  last pool counts. A pool range that isn't private gets its warning even if nothing is drawn on it.
+- A new range has no IPv6 scope, even if its pool range was written with one.
+- A `new_prefix` is plain digits, after at most one slash, so `-` and `26.0` are refused. A network
+  written as IPv6 loses no addresses, even in `::ffff:0:0/96`.
+- The warnings of changes that ask for a /16 or larger come last, in the report's order.
 - Two networks of one branch can clash with each other.
 - Every device costs the same, `--device-cost`. A network with no devices still takes a trip to
   renumber.
