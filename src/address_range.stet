@@ -1,8 +1,9 @@
 // Reads an address range with Python's ipaddress, and refuses those that it would only guess at.
 import ./bank { Span }
 import ./ip_parser { IpParser, Reading }
+import ./prefixes { Family, Prefix }
 
-pub data Range { text: Text, span: Span }
+pub data Range { text: Text, span: Span, prefix: Prefix }
 
 pub type RangeError =
   | not_a_range
@@ -62,7 +63,14 @@ pub fn read_range(text: Str) -> Range {
   (_, some(mask)) = text.cut('/') else fail RangeError.no_mask
   if is_wildcard(text, mask) { fail RangeError.wildcard_mask(reading.network) }
   if reading.address != reading.first { fail RangeError.host_bits(reading.network) }
-  Range { text: reading.network, span: Span { first: reading.first, last: reading.last } }
+
+  // Only the text tells an IPv4 range from its IPv6 form.
+  family: Family = if reading.network.has(':') { :ipv6 } else { :ipv4 }
+  Range {
+    text: reading.network,
+    span: Span { first: reading.first, last: reading.last },
+    prefix: Prefix { family, length: reading.prefix_length },
+  }
 }
 
 // ipaddress silently inverts a mask such as 0.0.0.255. Two masks are valid both ways, with opposite
@@ -72,6 +80,8 @@ fn is_wildcard(range: Str, mask: Str) -> Bool {
   is_netmask = netmasks.any(netmask => netmask == mask)
   (mask.has('.') and not is_netmask) or range == "0.0.0.0/255.255.255.255"
 }
+
+pub const all_of_ipv4: Span = ipv4_block(0, 0, length: 0)
 
 const private_blocks: List<Span> = [
   ipv4_block(10, 0, length: 8),
@@ -86,10 +96,9 @@ fn ipv4_block(a: Int, b: Int, length: Int) -> Span {
   Span { first, last: first + (1 << (32 - length)) - 1 }
 }
 
-// Whether it's written as IPv4, and isn't wholly inside one private block. Only the text tells an
-// IPv4 range from its IPv6 form.
+// Whether it's written as IPv4, and isn't wholly inside one private block.
 pub fn Range.is_public_ipv4(self) -> Bool {
-  not @text.has(':')
+  @prefix.family is :ipv4
     and not private_blocks.any(block => block.first <= @span.first and @span.last <= block.last)
 }
 

@@ -23,4 +23,5 @@ def parse(text: str) -> Reading | None:
         address=position(interface.ip),
         first=position(network.network_address),
         last=position(network.broadcast_address),
+        prefix_length=network.prefixlen,
     )

@@ -6,6 +6,7 @@ pub data Reading {
   address: i128,  // The one that was written, which may have host bits set.
   first: i128,
   last: i128,
+  prefix_length: Int,
 } where first <= last
 
 pub port IpParser {

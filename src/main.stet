@@ -1,4 +1,4 @@
-// renumber ISLANDS NETWORKS --device-cost RUPIAH [--zones ZONES]
+// renumber ISLANDS NETWORKS --device-cost RUPIAH [--zones ZONES] [--pool RANGES]
 //
 // Prints which networks to renumber, by island, and the clash that justifies each change.
 import cli
@@ -6,6 +6,7 @@ import io
 import printf
 import ./bank { Bank, Rupiah }
 import ./inventory { Inventory }
+import ./pools { Pool }
 import ./report { Report }
 import ./sheet { Mistakes }
 import ./zone_names
@@ -17,6 +18,7 @@ data Options {
   device_cost: Rupiah,  // what it costs to renumber one device
   search: u32 = 50,     // how long to look for a cheaper plan, in millions of steps
   zones: Text?,         // all of the zones, as in "core atm cctv"; a row with another is refused
+  pool: Text?,          // the addresses for new ranges, as in "10.64.0.0/12 172.20.0.0/16"
 }
 
 Options is cli.Cli {
@@ -24,7 +26,8 @@ Options is cli.Cli {
   networks as "NETWORKS",
   device_cost as "--device-cost RUPIAH",
   search as "--search N",
-  zones as "--zones ZONES"
+  zones as "--zones ZONES",
+  pool as "--pool RANGES"
 }
 
 table Outcome | exit_code: u8 {
@@ -55,11 +58,17 @@ fn read_zone_list(list: Str) -> Set<Text> {
   Set.of(zones)
 }
 
+fn read_pool(list: Str) -> Pool {
+  pools.read(list) catch e { fail BadInput { messages: ["--pool {e.message()}"] } }
+}
+
 fn load(options: Options) -> Bank {
   listed_zones = options.zones.map(list => read_zone_list(list))
+  pool = options.pool.map(list => read_pool(list))
   islands = read_file(options.islands, text => inventory.read_islands(text))
   found = read_file(options.networks, text => inventory.read_networks(text, islands, listed_zones))
   warn_of_slips(options.networks, found)
+  if pool is some(listed) { warn_of_public_ranges(listed) }
 
   bank = Bank { islands, networks: found.networks, device_cost: options.device_cost }
   if not bank.has_countable_costs() {
@@ -79,6 +88,12 @@ fn warn_of_slips(file: cli.File, found: Inventory) {
   }
 
   for zone in found.lone_zones() { warn("only one network is in the zone \"{zone}\"") }
+}
+
+fn warn_of_public_ranges(pool: Pool) {
+  for range in pool.ranges {
+    if range.is_public_ipv4() { warn("--pool: {range.text} isn't a private range") }
+  }
 }
 
 fn run(options: Options) -> Outcome {

@@ -374,3 +374,35 @@ test "a name can't add a line to a warning" with scenarios {
     expect run_command(at_ten).stderr.ends_with("must reach x\u{fffd}y / a (10.0.0.0/8) on Jawa\n")
   })
 }
+
+test "a bad pool stops the run" with scenarios {
+  (pool, complaint) = each(
+    (" , ", "has no range"),
+    ("10.64.0.0/12 10.65.0.0/16", "ranges 10.64.0.0/12 and 10.65.0.0/16 overlap"),
+    ("::/8", `range "::/8" overlaps ::ffff:0:0/96, which stands for the IPv4 addresses`),
+  )
+  on_two_islands("", () => {
+    expect run_command("{at_ten} --pool '{pool}'") == refusal("renumber: --pool {complaint}\n")
+  })
+}
+
+test "a wildcard mask in the pool is refused" with scenarios {
+  rows = "Jawa,Bogor,tellers,192.168.1.0/24,5,no,\nBali,Ubud,tellers,192.168.1.0/24,4,no,"
+  on_two_islands(rows, () => {
+    expect run_command("{at_ten} --pool 10.64.0.0/0.0.255.255") == refusal(
+      "renumber: --pool range \"10.64.0.0/0.0.255.255\" has a wildcard mask, which Python "
+        + "would read as 10.64.0.0/16; write the prefix length you mean\n"
+    )
+  })
+}
+
+test "a pool range that isn't private gets a warning, unless a file is refused" with scenarios {
+  command = "{at_ten} --pool '10.64.0.0/16 11.0.0.0/255.255.0.0 2001:db8::/32'"
+  stderr = "renumber: warning: --pool: 11.0.0.0/16 isn't a private range\n"
+  on_two_islands("", () => {
+    expect run_command(command) == CommandResult { stdout: nothing_to_do, stderr }
+    scenarios.write_file("networks.csv", "{header}Bali,Ubud,a,10.0.0.0/8,1,maybe,")
+    expect run_command(command)
+      == refusal("renumber: networks.csv:2: fixed \"maybe\" isn't yes or no\n")
+  })
+}
