@@ -1,6 +1,7 @@
 // Reads the bank's lists of islands and networks.
 import ./address_range
 import ./bank { Island, Network }
+import ./prefixes { Family, Prefix, Request }
 import ./sheet { BadRow, Row }
 import ./spelling
 import ./zone_names
@@ -18,7 +19,8 @@ pub fn read_islands(text: Str) -> List<Island> {
 
 pub data Inventory {
   networks: List<Network>,
-  zones: List<Text>,  // Each zone's name, at the position by which the networks refer to it.
+  requests: List<Request>,  // One for each network. They're kept apart, so that no plan sees them.
+  zones: List<Text>,        // Each zone's name, at the position by which the networks refer to it.
   has_zones_column: Bool,
   public_ranges: List<PublicRange>,
 }
@@ -27,7 +29,12 @@ pub data Inventory {
 pub data PublicRange { line: Size, text: Text }
 
 // With `listed_zones`, which holds spelling keys, a row that has any other zone is refused.
-pub fn read_networks(text: Str, islands: [Island], listed_zones: Set<Text>? = none) -> Inventory {
+pub fn read_networks(
+  text: Str,
+  islands: [Island],
+  listed_zones: Set<Text>? = none,
+  reads_new_prefix: Bool = false,
+) -> Inventory {
   claim if succeeds and listed_zones is some(listed) {
     every network in result.networks {
       every zone in network.zones {
@@ -41,8 +48,10 @@ pub fn read_networks(text: Str, islands: [Island], listed_zones: Set<Text>? = no
 
   var networks = List<Network>(), zone_positions = Map<Text, Int>()
   var lines = Map<(Size, Text, Text), Size>(), public_ranges = List<PublicRange>()
+  var requests = List<Request>()
   required = ["island", "branch", "network", "range", "devices", "fixed"]
-  headings = sheet.each_row(text, required, optional: ["zones"], row => {
+  optional: List<Str> = if reads_new_prefix { ["zones", "new_prefix"] } else { ["zones"] }
+  headings = sheet.each_row(text, required, optional, row => {
     // A network's zones are positions in this map, which only ever gets listed names.
     invariant are_listed(zone_positions, listed_zones)
     invariant every network in networks {
@@ -66,20 +75,41 @@ pub fn read_networks(text: Str, islands: [Island], listed_zones: Set<Text>? = no
       public_ranges.push(PublicRange { line: row.line, text: range.text })
     }
 
+    devices = row.number("devices")
     networks.push(Network {
       branch,
       name,
       island,
       range: range.text,
       span: range.span,
-      devices: row.number("devices"),
+      devices,
       is_fixed: row.yes_or_no("fixed"),
       zones: read_zones(row, listed_zones, edit zone_positions),
     })
+
+    has_new_prefix = reads_new_prefix and not spelling.is_blank(row.cell("new_prefix"))
+    prefix = if has_new_prefix {
+      read_new_prefix(row, range.prefix.family, devices)
+    } else {
+      range.prefix
+    }
+
+    requests.push(Request { prefix, has_new_prefix })
   })
 
   has_zones_column = headings.has("zones")
-  Inventory { networks, zones: zone_positions.keys(), has_zones_column, public_ranges }
+  Inventory { networks, requests, zones: zone_positions.keys(), has_zones_column, public_ranges }
+}
+
+fn read_new_prefix(row: Row, family: Family, devices: Size) -> Prefix {
+  digits = row.cell("new_prefix").trim_prefix("/")
+  if digits.parse_digits(10) is some(length) and 1 <= length <= family.bits {
+    prefix = Prefix { family, length: Int(length) }
+    if prefix.can_hold(devices) { return prefix }
+    fail row.bad_cell("new_prefix", "is too small for {devices.with_noun("device")}")
+  }
+
+  fail row.bad_cell("new_prefix", "isn't a prefix length from 1 to {family.bits}")
 }
 
 // Every zone so far is on the list, if there is one, and has a position among them.

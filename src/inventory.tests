@@ -404,3 +404,68 @@ test "a list of zones refuses just the rows that have another, and changes nothi
 
   expect mistakes.map(mistake => "{mistake.cut(':').0}") == refused_lines
 }
+
+const sized_header = "island,branch,network,range,devices,fixed,new_prefix\n"
+
+fn request_of(range: Str, devices: Int, new_prefix: Str) -> Request {
+  text = "{sized_header}Jawa,Solo,lan,{range},{devices},yes,{new_prefix}\n"
+  read_networks(text, two_islands(), reads_new_prefix: true).requests[0]
+}
+
+fn request_mistakes(range: Str, devices: Int, new_prefix: Str) -> List<Text> {
+  mistakes_in(() => { _ = request_of(range, devices, new_prefix) })
+}
+
+test "new_prefix is a length, with or without a slash" {
+  expect request_of("10.0.0.0/16", 5, each("26", "/26", " /26 "))
+    == Request { prefix: Prefix { family: :ipv4, length: 26 }, has_new_prefix: true }
+  expect request_of("::ffff:10.0.0.0/112", 5, "26").prefix == Prefix { family: :ipv6, length: 26 }
+}
+
+test "a blank new_prefix asks for the old length, whatever that is" {
+  length = each(0, 16, 32)
+  expect request_of("0.0.0.0/{length}", 5, each("", " ", "\u{200b}"))
+    == Request { prefix: Prefix { family: :ipv4, length }, has_new_prefix: false }
+}
+
+test "a new_prefix is from 1 to 32, or to 128 for IPv6" {
+  (range, longest) = each(("10.0.0.0/16", 32), ("fd00::/64", 128))
+  for length in 1..=longest {
+    expect request_of(range, 1, "{length}").prefix.length == length
+  }
+
+  bad: List<Text> = ["0", "{longest + 1}", "9".repeat(30), "/", "//26", "+26", "-", "26.0", "2 6"]
+  for cell in bad {
+    expect request_mistakes(range, 1, cell)
+      == ["2: new_prefix \"{cell}\" isn't a prefix length from 1 to {longest}"]
+  }
+}
+
+test "a new_prefix must hold the row's devices" {
+  (range, length, most) = each(
+    ("10.0.0.0/8", 26, 62),
+    ("10.0.0.0/8", 30, 2),
+    ("10.0.0.0/8", 31, 2),
+    ("10.0.0.0/8", 32, 1),
+    ("fd00::/64", 120, 256),
+    ("fd00::/64", 128, 1),
+    ("::ffff:10.0.0.0/112", 126, 4),
+  )
+  expect request_mistakes(range, most, "{length}") == []
+  expect request_mistakes(range, most + 1, "{length}")
+    == ["2: new_prefix \"{length}\" is too small for {most + 1} devices"]
+}
+
+test "a large IPv6 prefix holds the most devices that a row can have" {
+  for length in 1..=128 {
+    expect request_mistakes("fd00::/64", 1 << 56, "{length}").is_empty() == (length <= 72)
+  }
+}
+
+test "a repeated new_prefix column is only refused if it's read" {
+  text = "{sized_header.trim()},New_Prefix\n"
+  expect network_mistakes(text) == []
+  expect mistakes_in(() => {
+    _ = read_networks(text, two_islands(), reads_new_prefix: true)
+  }) == ["1: the header repeats new_prefix"]
+}

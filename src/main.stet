@@ -18,7 +18,7 @@ data Options {
   device_cost: Rupiah,  // what it costs to renumber one device
   search: u32 = 50,     // how long to look for a cheaper plan, in millions of steps
   zones: Text?,         // all of the zones, as in "core atm cctv"; a row with another is refused
-  pool: Text?,          // the addresses for new ranges, as in "10.64.0.0/12 172.20.0.0/16"
+  pool: Text?,          // ranges to hand out, as in "10.64.0.0/12"; a new_prefix column sets sizes
 }
 
 Options is cli.Cli {
@@ -66,7 +66,10 @@ fn load(options: Options) -> Bank {
   listed_zones = options.zones.map(list => read_zone_list(list))
   pool = options.pool.map(list => read_pool(list))
   islands = read_file(options.islands, text => inventory.read_islands(text))
-  found = read_file(options.networks, text => inventory.read_networks(text, islands, listed_zones))
+  found = read_file(options.networks, text => {
+    inventory.read_networks(text, islands, listed_zones, reads_new_prefix: pool is not none)
+  })
+
   warn_of_slips(options.networks, found)
   if pool is some(listed) { warn_of_public_ranges(listed) }
 

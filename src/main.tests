@@ -406,3 +406,17 @@ test "a pool range that isn't private gets a warning, unless a file is refused" 
       == refusal("renumber: networks.csv:2: fixed \"maybe\" isn't yes or no\n")
   })
 }
+
+fn with_new_prefixes(rows: Str, scene: fn()) {
+  with_files(two_islands, "{header.trim()},new_prefix\n{rows}\n", scene)
+}
+
+test "new_prefix is checked even in a row that stays, but only with a pool" with scenarios {
+  rows = "Jawa,Bogor,tellers,192.168.1.0/24,5,no,,\nBali,Ubud,tellers,192.168.1.0/24,63,no,,26"
+  with_new_prefixes(rows, () => {
+    expect run_command("{at_ten} --pool 10.64.0.0/16")
+      == refusal("renumber: networks.csv:3: new_prefix \"26\" is too small for 63 devices\n")
+    without = run_command(at_ten)
+    expect without.exit_code == 0 and without.stderr == ""
+  })
+}
