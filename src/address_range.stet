@@ -81,6 +81,11 @@ fn is_wildcard(range: Str, mask: Str) -> Bool {
   (mask.has('.') and not is_netmask) or range == "0.0.0.0/255.255.255.255"
 }
 
+// Spells a block as if it had been read.
+pub fn spell(block: Span, prefix: Prefix) -> Text {
+  IpParser.spell(block.first, prefix.length, is_ipv4: prefix.family is :ipv4)
+}
+
 pub const all_of_ipv4: Span = ipv4_block(0, 0, length: 0)
 
 const private_blocks: List<Span> = [

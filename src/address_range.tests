@@ -121,3 +121,19 @@ test "a range that's written as IPv6 isn't public IPv4, even if it stands for th
   range = each("2001:db8::/32", "fd00::/8", "::/0", "::ffff:192.186.1.0/120", "::ffff:0:0/96")
   expect not read_range(range).is_public_ipv4()
 }
+
+test "a block is spelled as it is when it's read" {
+  range = read_range(
+    each(
+      "0.0.0.0/0",
+      "10.64.0.0/255.255.0.0",
+      "255.255.255.255/32",
+      "::/128",
+      "::10.0.0.0/120",
+      "8000::/1",
+      "FD00:0:0:1:0:0:0:0/64",
+      "fd00:0:0:1:1:0:0:1/128",
+    )
+  )
+  expect spell(range.span, range.prefix) == range.text
+}

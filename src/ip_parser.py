@@ -25,3 +25,10 @@ def parse(text: str) -> Reading | None:
         last=position(network.broadcast_address),
         prefix_length=network.prefixlen,
     )
+
+
+def spell(first: int, prefix_length: int, is_ipv4: bool) -> str:
+    address = first + 2**127
+    if is_ipv4:
+        return str(ipaddress.IPv4Network((address - IPV4_IN_IPV6, prefix_length)))
+    return str(ipaddress.IPv6Network((address, prefix_length)))

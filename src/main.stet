@@ -7,6 +7,7 @@ import printf
 import ./bank { Bank, Rupiah }
 import ./inventory { Inventory }
 import ./pools { Pool }
+import ./prefixes { Request }
 import ./report { Report }
 import ./sheet { Mistakes }
 import ./zone_names
@@ -35,8 +36,10 @@ table Outcome | exit_code: u8 {
   unresolved  | 1
   bad_input   | 2
   output_lost | 3
+  no_room     | 4
 }
 
+data Input { bank: Bank, pool: Pool?, requests: List<Request> }
 data BadInput { messages: List<Text> }
 
 fn read_file<T: Owned>(file: cli.File, parse: fn(Str) -> T fails Mistakes) -> T {
@@ -62,7 +65,7 @@ fn read_pool(list: Str) -> Pool {
   pools.read(list) catch e { fail BadInput { messages: ["--pool {e.message()}"] } }
 }
 
-fn load(options: Options) -> Bank {
+fn load(options: Options) -> Input {
   listed_zones = options.zones.map(list => read_zone_list(list))
   pool = options.pool.map(list => read_pool(list))
   islands = read_file(options.islands, text => inventory.read_islands(text))
@@ -78,7 +81,7 @@ fn load(options: Options) -> Bank {
     fail BadInput { messages: ["the costs or the devices are too large to add up"] }
   }
 
-  bank
+  Input { bank, pool, requests: found.requests }
 }
 
 fn warn_of_slips(file: cli.File, found: Inventory) {
@@ -100,19 +103,21 @@ fn warn_of_public_ranges(pool: Pool) {
 }
 
 fn run(options: Options) -> Outcome {
-  bank = load(options) catch e {
+  Input { bank, pool, requests } = load(options) catch e {
     for message in e.messages { complain(message) }
     return :bad_input
   }
 
-  found = Report(bank, Int(options.search) * 1_000_000)
+  var found = Report(bank, Int(options.search) * 1_000_000)
+  if pool is some(listed) { found.give_new_ranges(listed, requests) }
   for message in found.warnings() { warn(message) }
   io.with_stdout(add => found.each_line(line => add("{printable(line)}\n"))) catch e {
     complain("the output is incomplete: {e}")
     return :output_lost
   }
 
-  if found.unresolved.is_empty() { :resolved } else { :unresolved }
+  if not found.unresolved.is_empty() { return :unresolved }
+  if found.unserved() > 0 { :no_room } else { :resolved }
 }
 
 fn warn(message: Str) { complain("warning: {message}") }

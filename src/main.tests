@@ -420,3 +420,209 @@ test "new_prefix is checked even in a row that stays, but only with a pool" with
     expect without.exit_code == 0 and without.stderr == ""
   })
 }
+
+test "the largest new ranges are served first, and equal ones in the report's order"
+    with scenarios {
+  rows = """
+    Jawa,Jakarta,data center,192.168.0.0/16,400,yes,
+    Bali,Ubud,tellers,192.168.1.0/24,4,no,
+    Jawa,Solo,tellers,192.168.2.0/24,6,no,
+    Jawa,Bogor,atm,192.168.3.0/26,2,no,
+    Jawa,Bogor,tellers,192.168.4.0/24,5,no,
+    Bali,Kuta,office,192.168.6.0/23,30,no,
+    """
+  stdout = """
+    Jawa: one trip at Rp 1,000, 13 devices at Rp 130
+      Renumber Bogor / atm (192.168.3.0/26), 2 devices
+        clashes with Jakarta / data center (192.168.0.0/16) on Jawa, which is fixed
+        new range 10.64.5.0/26
+      Renumber Bogor / tellers (192.168.4.0/24), 5 devices
+        clashes with Jakarta / data center (192.168.0.0/16) on Jawa, which is fixed
+        new range 10.64.2.0/24
+      Renumber Solo / tellers (192.168.2.0/24), 6 devices
+        clashes with Jakarta / data center (192.168.0.0/16) on Jawa, which is fixed
+        new range 10.64.3.0/24
+
+    Bali: one trip at Rp 3,000, 34 devices at Rp 340
+      Renumber Kuta / office (192.168.6.0/23), 30 devices
+        clashes with Jakarta / data center (192.168.0.0/16) on Jawa, which is fixed
+        new range 10.64.0.0/23
+      Renumber Ubud / tellers (192.168.1.0/24), 4 devices
+        clashes with Jakarta / data center (192.168.0.0/16) on Jawa, which is fixed
+        new range 10.64.4.0/24
+
+    Travel: Rp 4,000 for 2 trips
+    Effort: Rp 470 for 47 devices in 5 networks
+    Total:  Rp 4,470
+    No plan costs less.
+
+    """
+  on_two_islands(rows, () => {
+    expect run_command("{at_ten} --pool 10.64.0.0/16") == CommandResult { stdout }
+  })
+}
+
+test "every range in the sheet is taken, whatever its zones, and even if it changes"
+    with scenarios {
+  rows = """
+    Bali,Ubud,tellers,10.0.0.0/24,4,no,core
+    Jawa,Bogor,tellers,10.0.0.0/23,5,no,core
+    Bali,Ubud,cameras,10.0.2.128/25,3,no,cctv
+    Bali,Kuta,cameras,192.168.1.0/24,8,no,cctv
+    Jawa,Bogor,cameras,192.168.1.0/24,2,no,cctv
+    """
+  stdout = """
+    Jawa: one trip at Rp 1,000, 7 devices at Rp 70
+      Renumber Bogor / tellers (10.0.0.0/23), 5 devices
+        clashes with Ubud / tellers (10.0.0.0/24) on Bali, which stays
+        new range 10.0.4.0/23
+      Renumber Bogor / cameras (192.168.1.0/24), 2 devices
+        clashes with Kuta / cameras (192.168.1.0/24) on Bali, which stays
+        new range 10.0.3.0/24
+
+    Travel: Rp 1,000 for 1 trip
+    Effort: Rp 70 for 7 devices in 2 networks
+    Total:  Rp 1,070
+    No plan costs less.
+
+    """
+  on_two_islands(rows, () => {
+    expect run_command("{at_ten} --pool 10.0.0.0/255.255.248.0") == CommandResult { stdout }
+  })
+}
+
+test "new_prefix sets the size, and the pool's ranges are tried as they're listed" with scenarios {
+  rows = """
+    Jawa,Jakarta,data center,10.0.0.0/16,400,yes,,
+    Jawa,Bogor,tellers,10.0.0.0/16,62,no,,/26
+    Jawa,Solo,tellers,10.0.1.0/27,25,no,,24
+    Jawa,Solo,link,10.0.2.0/30,2,no,,31
+    Jawa,Tegal,atm,10.0.3.0/28,3,no,,
+    """
+  stdout = """
+    Jawa: one trip at Rp 1,000, 92 devices at Rp 920
+      Renumber Bogor / tellers (10.0.0.0/16), 62 devices
+        clashes with Jakarta / data center (10.0.0.0/16) on Jawa, which is fixed
+        new range 172.20.0.0/26
+      Renumber Solo / tellers (10.0.1.0/27), 25 devices
+        clashes with Jakarta / data center (10.0.0.0/16) on Jawa, which is fixed
+        new range 10.64.0.0/24
+      Renumber Solo / link (10.0.2.0/30), 2 devices
+        clashes with Jakarta / data center (10.0.0.0/16) on Jawa, which is fixed
+        new range 172.20.0.80/31
+      Renumber Tegal / atm (10.0.3.0/28), 3 devices
+        clashes with Jakarta / data center (10.0.0.0/16) on Jawa, which is fixed
+        new range 172.20.0.64/28
+
+    Travel: Rp 1,000 for 1 trip
+    Effort: Rp 920 for 92 devices in 4 networks
+    Total:  Rp 1,920
+    No plan costs less.
+
+    """
+  with_new_prefixes(rows, () => {
+    expect run_command("{at_ten} --pool '172.20.0.0/25, 10.64.0.0/24'") == CommandResult { stdout }
+  })
+}
+
+test "networks that find no room are counted, with the exit code 4, and the rest are served"
+    with scenarios {
+  rows = """
+    Jawa,Jakarta,data center,10.0.0.0/16,400,yes,
+    Jawa,Bogor,office,10.0.0.0/23,9,no,
+    Bali,Kuta,tellers,10.0.2.0/25,4,no,
+    Jawa,Solo,tellers,10.0.3.0/25,6,no,
+    Jawa,Bogor,tellers,10.0.4.0/25,5,no,
+    """
+  stdout = """
+    Jawa: one trip at Rp 1,000, 20 devices at Rp 200
+      Renumber Bogor / office (10.0.0.0/23), 9 devices
+        clashes with Jakarta / data center (10.0.0.0/16) on Jawa, which is fixed
+        no room in the pool for a /23
+      Renumber Bogor / tellers (10.0.4.0/25), 5 devices
+        clashes with Jakarta / data center (10.0.0.0/16) on Jawa, which is fixed
+        new range 10.64.0.0/25
+      Renumber Solo / tellers (10.0.3.0/25), 6 devices
+        clashes with Jakarta / data center (10.0.0.0/16) on Jawa, which is fixed
+        new range 10.64.0.128/25
+
+    Bali: one trip at Rp 3,000, 4 devices at Rp 40
+      Renumber Kuta / tellers (10.0.2.0/25), 4 devices
+        clashes with Jakarta / data center (10.0.0.0/16) on Jawa, which is fixed
+        no room in the pool for a /25
+
+    NO ROOM: 2 networks got no new range
+
+    Travel: Rp 4,000 for 2 trips
+    Effort: Rp 240 for 24 devices in 4 networks
+    Total:  Rp 4,240
+    No plan costs less.
+
+    """
+  on_two_islands(rows, () => {
+    expect run_command("{at_ten} --pool 10.64.0.0/24") == CommandResult { exit_code: 4, stdout }
+  })
+}
+
+test "NO ROOM comes after UNRESOLVED, whose exit code wins" with scenarios {
+  rows = """
+    Jawa,Jakarta,atm,10.0.0.0/24,40,yes,
+    Bali,Kuta,atm,10.0.0.0/25,10,yes,
+    Jawa,Bogor,tellers,10.0.0.128/25,5,no,
+    Jawa,Bogor,office,fd00:1::/64,7,no,
+    Bali,Ubud,office,fd00:1::/64,6,no,
+    """
+  stdout = """
+    Jawa: one trip at Rp 1,000, 12 devices at Rp 120
+      Renumber Bogor / tellers (10.0.0.128/25), 5 devices
+        clashes with Jakarta / atm (10.0.0.0/24) on Jawa, which is fixed
+        new range 11.0.0.0/25
+      Renumber Bogor / office (fd00:1::/64), 7 devices
+        clashes with Ubud / office (fd00:1::/64) on Bali, which stays
+        no room in the pool for a /64
+
+    UNRESOLVED: 1 clash between fixed networks
+      Jakarta / atm (10.0.0.0/24) on Jawa clashes with Kuta / atm (10.0.0.0/25) on Bali
+
+    NO ROOM: 1 network got no new range
+
+    Travel: Rp 1,000 for 1 trip
+    Effort: Rp 120 for 12 devices in 2 networks
+    Total:  Rp 1,120
+    No plan costs less.
+
+    """
+  stderr = "renumber: warning: --pool: 11.0.0.0/16 isn't a private range\n"
+  on_two_islands(rows, () => {
+    expect run_command("{at_ten} --pool 11.0.0.0/16")
+      == CommandResult { exit_code: 1, stdout, stderr }
+  })
+}
+
+test "each family draws on its own ranges, and a mapped range takes IPv4 addresses" with scenarios {
+  rows = """
+    Bali,Ubud,office,fd00:1::/64,6,no,
+    Jawa,Bogor,office,fd00:1::/64,7,no,
+    Bali,Ubud,tellers,192.168.1.0/24,4,no,
+    Jawa,Bogor,tellers,192.168.1.0/24,5,no,
+    Bali,Kuta,atm,::ffff:10.64.0.0/120,2,no,
+    """
+  stdout = """
+    Jawa: one trip at Rp 1,000, 12 devices at Rp 120
+      Renumber Bogor / office (fd00:1::/64), 7 devices
+        clashes with Ubud / office (fd00:1::/64) on Bali, which stays
+        new range fd00:1:0:1::/64
+      Renumber Bogor / tellers (192.168.1.0/24), 5 devices
+        clashes with Ubud / tellers (192.168.1.0/24) on Bali, which stays
+        new range 10.64.1.0/24
+
+    Travel: Rp 1,000 for 1 trip
+    Effort: Rp 120 for 12 devices in 2 networks
+    Total:  Rp 1,120
+    No plan costs less.
+
+    """
+  on_two_islands(rows, () => {
+    expect run_command("{at_ten} --pool 'fd00:1::/48 10.64.0.0/16'") == CommandResult { stdout }
+  })
+}

@@ -1,8 +1,12 @@
 // Words a plan for the people who will carry it out.
+import ./address_range
 import ./bank { Bank }
 import ./costs { Bill, Trip, effort_cost, renumbered_devices, total_cost, travel_cost }
 import ./lookalikes { Lookalike }
+import ./new_ranges { Allotment, Demand }
 import ./plan { Decision, Pair }
+import ./pools { Pool }
+import ./prefixes { Request }
 import ./savings
 import ./spelling
 
@@ -14,6 +18,7 @@ pub type Report {
   pub readonly unresolved: List<Pair>,
   lookalikes: List<Lookalike>,
   is_cheapest: Bool,
+  allotment: Allotment? = none,  // Without a pool, there's none.
 }
   claim plan.is_allowed(@bank.networks, @decisions)
   claim plan.is_justified(@bank.networks, @decisions)
@@ -34,6 +39,17 @@ pub fn Report.new(take bank: Bank, search_steps: Size) -> Report uses nothing {
   Report { bank, decisions, bill, unresolved, lookalikes: alike, is_cheapest: proposal.is_cheapest }
 }
 
+pub fn Report.give_new_ranges(edit self, take pool: Pool, take requests: List<Request>) {
+  require requests.size == @bank.networks.size
+
+  taken = @bank.networks.map(network => network.span)
+  changes = @bill.trips.flat_map(trip => in_printed_order(@bank, trip))
+  @allotment = Allotment(Demand { pool, taken, requests, changes })
+}
+
+// How many networks found no room in the pool.
+pub fn Report.unserved(self) -> Size { @allotment?.unserved() else 0 }
+
 pub fn Report.warnings(self) -> List<Text> {
   claim result.size == @lookalikes.size
   claim every at in 0..result.size { result[at] == warning(@bank, @lookalikes[at]) }
@@ -49,7 +65,7 @@ fn warning(bank: Bank, alike: Lookalike) -> Text {
 // The lines aren't collected, since a few thousand fixed networks can have millions of clashes.
 pub fn Report.each_line<E>(self, print: fn(Str) fails E) {
   for trip in @bill.trips {
-    for line in trip_lines(@bank, @decisions, trip) { print(line) }
+    for line in trip_lines(@bank, @decisions, @allotment, trip) { print(line) }
     print("")
   }
 
@@ -67,6 +83,11 @@ pub fn Report.each_line<E>(self, print: fn(Str) fails E) {
     print("")
   }
 
+  if @unserved() > 0 {
+    print("NO ROOM: {@unserved().with_noun("network")} got no new range")
+    print("")
+  }
+
   for line in @total_lines() { print(line) }
   print(@verdict())
 }
@@ -79,20 +100,31 @@ fn Report.verdict(self) -> Str {
   "The search stopped at its limit, so a cheaper plan may exist. Try a larger --search."
 }
 
-fn trip_lines(bank: Bank, decisions: [Decision], trip: Trip) -> List<Text> {
+fn trip_lines(bank: Bank, decisions: [Decision], allotment: Allotment?, trip: Trip) -> List<Text> {
   island = bank.islands[trip.island]
   effort = "{trip.devices.with_noun("device")} at {rupiah(trip.devices * bank.device_cost)}"
   var lines: List<Text> = ["{island.name}: one trip at {rupiah(island.travel_cost)}, {effort}"]
 
-  // Sorting brings each branch's work together.
-  for at in trip.networks.sorted_by(at => spelling.key(bank.networks[at].branch)) {
+  for at in in_printed_order(bank, trip) {
     :renumber(other) = decisions[at] else panic("a trip only lists networks that change")
     status = if bank.networks[other].is_fixed { "is fixed" } else { "stays" }
     lines.push("  Renumber {named(bank, at)}, {bank.networks[at].devices.with_noun("device")}")
     lines.push("    clashes with {located(bank, other)}, which {status}")
+    if allotment is some(given) { lines.push("    {new_range_line(given, at)}") }
   }
 
   lines
+}
+
+// Sorting brings each branch's work together.
+fn in_printed_order(bank: Bank, trip: Trip) -> List<Size> {
+  trip.networks.sorted_by(at => spelling.key(bank.networks[at].branch))
+}
+
+fn new_range_line(allotment: Allotment, at: Size) -> Text {
+  prefix = allotment.demand.requests[at].prefix
+  block = allotment.spans[at] else return "no room in the pool for a /{prefix.length}"
+  "new range {address_range.spell(block, prefix)}"
 }
 
 fn Report.total_lines(self) -> List<Text> {
