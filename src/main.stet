@@ -110,7 +110,7 @@ fn run(options: Options) -> Outcome {
 
   var found = Report(bank, Int(options.search) * 1_000_000)
   if pool is some(listed) { found.give_new_ranges(listed, requests) }
-  for message in found.warnings() { warn(message) }
+  for message in found.warnings() + found.size_warnings() { warn(message) }
   io.with_stdout(add => found.each_line(line => add("{printable(line)}\n"))) catch e {
     complain("the output is incomplete: {e}")
     return :output_lost

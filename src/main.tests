@@ -626,3 +626,29 @@ test "each family draws on its own ranges, and a mapped range takes IPv4 address
     expect run_command("{at_ten} --pool 'fd00:1::/48 10.64.0.0/16'") == CommandResult { stdout }
   })
 }
+
+test "each IPv4 change that keeps a /16 or larger gets a warning, with room or without"
+    with scenarios {
+  rows = """
+    Jawa,Jakarta,stays,10.0.0.0/8,400,yes,,
+    Jawa,Jakarta,stays too,fd00::/8,400,yes,,
+    Bali,Ubud,no room,10.2.0.0/15,1,no,,
+    Jawa,Bogor,room,10.1.0.0/16,38,no,,
+    Jawa,Bogor,smaller,10.4.0.0/17,5,no,,
+    Jawa,Bogor,meant,10.5.0.0/16,5,no,,16
+    Jawa,Bogor,shrunk,10.6.0.0/16,5,no,,26
+    Jawa,Bogor,ipv6,fd00::/16,5,no,,
+    """
+  advice = "the column new_prefix can give it a smaller range"
+  stderr = """
+    renumber: warning: Bogor / room (10.1.0.0/16) on Jawa asks for a /16 for 38 devices; {advice}
+    renumber: warning: Ubud / no room (10.2.0.0/15) on Bali asks for a /15 for 1 device; {advice}
+
+    """
+  with_new_prefixes(rows, () => {
+    expect run_command("{at_ten} --pool 172.20.0.0/16").stderr == stderr
+    expect run_command(at_ten).stderr == ""
+    roomy = run_command("{at_ten} --pool '172.16.0.0/12 fc00::/8'")
+    expect roomy.exit_code == 0 and roomy.stderr == stderr
+  })
+}

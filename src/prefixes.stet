@@ -12,6 +12,11 @@ pub data Prefix { family: Family, length: Int } where 0 <= length <= family.bits
 // The size of range that a network gets if it's renumbered.
 pub data Request { prefix: Prefix, has_new_prefix: Bool }
 
+// Such a range is seldom needed, and would take much of the pool.
+pub fn Request.is_large_by_default(self) -> Bool {
+  not @has_new_prefix and @prefix.family is :ipv4 and @prefix.length <= 16
+}
+
 pub fn Prefix.host_bits(self) -> Int { @family.bits - @length }
 
 pub fn Prefix.can_hold(self, devices: Size) -> Bool {

@@ -62,6 +62,16 @@ fn warning(bank: Bank, alike: Lookalike) -> Text {
     + "and both must reach {located(bank, alike.third)}"
 }
 
+pub fn Report.size_warnings(self) -> List<Text> {
+  allotment = @allotment else return []
+  requests = allotment.demand.requests
+  allotment.demand.changes.filter(at => requests[at].is_large_by_default()).map(at => {
+    devices = @bank.networks[at].devices.with_noun("device")
+    "{located(@bank, at)} asks for a /{requests[at].prefix.length} for {devices}; "
+      + "the column new_prefix can give it a smaller range"
+  })
+}
+
 // The lines aren't collected, since a few thousand fixed networks can have millions of clashes.
 pub fn Report.each_line<E>(self, print: fn(Str) fails E) {
   for trip in @bill.trips {
