@@ -1,5 +1,6 @@
 import random
 import ./bank { Island, Network }
+import ./prefixes { Prefix }
 import ./samples { bank_of, model_clash, model_lookalikes, network, random_bank, retyped }
 
 fn lines_of(report: Report) -> List<Text> {
@@ -123,4 +124,29 @@ test "so is every warning" (seed: u32) {
     third = model_place(bank, bank.networks[alike.third])
     "{later} shares addresses with {partner}, and both must reach {third}"
   })
+}
+
+test "a pool only adds a line to each change, and a count of those with no room" (seed: u32) {
+  bank = named_bank(seed)
+  var report = Report(bank, 10_000_000), expected = List<Text>(), changes = 0
+  for line in lines_of(report) {
+    if line.starts_with("Travel: ") and changes > 2 {
+      expected += ["NO ROOM: {model_count(changes - 2, "network")} got no new range", ""]
+    }
+
+    expected.push(line)
+    if not line.starts_with("    clashes with ") { continue }
+    outcome = if changes < 2 {
+      "new range 10.64.{changes}.0/24"
+    } else {
+      "no room in the pool for a /24"
+    }
+
+    expected.push("    {outcome}")
+    changes += 1
+  }
+
+  request = Request { prefix: Prefix { family: :ipv4, length: 24 }, has_new_prefix: false }
+  report.give_new_ranges(pools.read("10.64.0.0/23"), List.filled(bank.networks.size, request))
+  expect lines_of(report) == expected
 }
