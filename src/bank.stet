@@ -23,6 +23,10 @@ pub data Bank { islands: List<Island>, networks: List<Network>, device_cost: Rup
 
 spec fn holds(span: Span, address: i128) -> Bool { span.first <= address <= span.last }
 
+pub spec fn is_inside(part: Span, whole: Span) -> Bool {
+  whole.first <= part.first and part.last <= whole.last
+}
+
 pub fn overlap(a: Span, b: Span) -> Bool {
   claim result == any address: i128 { holds(a, address) and holds(b, address) }
 

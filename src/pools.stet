@@ -1,10 +1,21 @@
 // Reads the pool, which is the addresses that may be handed out.
 import unicode
 import ./address_range { Range, RangeError }
-import ./bank { overlap }
+import ./bank { Span, is_inside, overlap }
+import ./prefixes { Family }
 
 // The ranges are in the order in which they were listed.
 pub type Pool { pub readonly ranges: List<Range> }
+  claim every j in 0..@ranges.size {
+    every i in 0..j { not overlap(@ranges[i].span, @ranges[j].span) }
+  }
+
+// The span is inside one of the pool's ranges of that family.
+pub spec fn Pool.holds(self, family: Family, span: Span) -> Bool {
+  any range in @ranges {
+    range.prefix.family == family and is_inside(span, range.span)
+  }
+}
 
 pub type PoolError =
   | empty
