@@ -29,12 +29,22 @@ pub fn bill(bank: Bank, decisions: [Decision]) -> Bill {
   }
 
   claim result.adds_up(bank, decisions)
+  claim result.lists_the_changes(decisions)
 
   var trips = List<Trip>(), travel = 0
   for island in 0..bank.islands.size {
     invariant trips.sum(trip => trip.devices)
       == work_before(bank, decisions, island, at => devices_in(bank, at))
     invariant trips.sum(trip => trip.networks.size) == work_before(bank, decisions, island, _ => 1)
+    invariant every trip in trips {
+      every at in trip.networks { at < decisions.size }
+    }
+
+    invariant every at in 0..decisions.size {
+      if decisions[at] is :renumber(_) and bank.networks[at].island < island {
+        any trip in trips { trip.networks.has(at) }
+      }
+    }
 
     proof next_island(bank, decisions, island, at => devices_in(bank, at))
     proof next_island(bank, decisions, island, _ => 1)
@@ -74,6 +84,18 @@ pub spec fn Bill.adds_up(self, bank: Bank, decisions: [Decision]) -> Bool {
     and @trips.size == visited_islands(bank, decisions).size
     and @trips.sum(trip => trip.networks.size) == decisions.count(each => each is :renumber(_))
     and @trips.sum(trip => trip.devices) == renumbered_devices(bank, decisions)
+}
+
+// Each renumbered network is on a trip, and nothing else is.
+pub spec fn Bill.lists_the_changes(self, decisions: [Decision]) -> Bool {
+  (every trip in @trips {
+    every at in trip.networks { at < decisions.size and decisions[at] is :renumber(_) }
+  })
+    and every at in 0..decisions.size {
+      if decisions[at] is :renumber(_) {
+        any trip in @trips { trip.networks.has(at) }
+      }
+    }
 }
 
 pub spec fn visited_islands(bank: Bank, decisions: [Decision]) -> [Int] {

@@ -1,8 +1,8 @@
 // Gives each renumbered network its new range.
-import ./bank { Span }
-import ./free_space { FreeSpace }
+import ./bank { Span, overlap }
+import ./free_space { FreeSpace, avoids }
 import ./pools { Pool }
-import ./prefixes { Prefix, Request }
+import ./prefixes { Family, Prefix, Request }
 
 // What's asked of the pool.
 pub data Demand {
@@ -10,18 +10,55 @@ pub data Demand {
   taken: List<Span>,        // Every range in the sheet.
   requests: List<Request>,  // One for each network.
   changes: List<Size>,      // The networks that are renumbered, in the report's order.
-} where changes.all(at => at < requests.size)
+}
+
+// It's a valid network of the length asked for, inside the pool, and shares no address with the
+// sheet.
+spec fn Demand.suits(self, at: Int, span: Span) -> Bool {
+  0 <= at < @requests.size
+    and @requests[at].prefix.has_block(span)
+    and @pool.holds(@requests[at].prefix.family, span)
+    and avoids(span, @taken)
+}
+
+// Only changes have new ranges, each suits its network, and no two share an address.
+spec fn Demand.allows(self, spans: [Span?]) -> Bool {
+  spans.size == @requests.size
+    and (every at in 0..spans.size {
+      if spans[at] is some(span) { @changes.has(at) and @suits(at, span) }
+    })
+    and every i in 0..spans.size {
+      every j in 0..spans.size {
+        if i != j and spans[i] is some(a) and spans[j] is some(b) { not overlap(a, b) }
+      }
+    }
+}
 
 pub type Allotment {
   pub readonly demand: Demand,
   pub readonly spans: List<Span?>,  // One for each network: none if it stays, or found no room.
 }
+  claim @demand.allows(@spans)
 
 pub fn Allotment.new(take demand: Demand) -> Allotment {
+  claim result.demand == demand
+
   order = demand.changes.sorted_by(at => serving_order(demand.requests[at].prefix))
   var space = FreeSpace(demand.pool, demand.taken)
   var spans = List<Span?>.filled(demand.requests.size, none)
   for at in order {
+    invariant demand.allows(spans)
+    invariant every family: Family {
+      every span: Span {
+        space.is_free(family, span)
+          == (demand.pool.holds(family, span)
+            and avoids(span, demand.taken)
+            and every other in 0..spans.size {
+              not (spans[other] is some(given) and overlap(span, given))
+            })
+      }
+    }
+
     if spans[at] is not none { panic("each change is listed once") }
     spans[at] = space.take_block(demand.requests[at].prefix)
   }

@@ -23,9 +23,19 @@ pub type Report {
   claim plan.is_allowed(@bank.networks, @decisions)
   claim plan.is_justified(@bank.networks, @decisions)
   claim @bill == costs.bill(@bank, @decisions) and @bill.adds_up(@bank, @decisions)
+  claim @bill.lists_the_changes(@decisions)
   claim @unresolved == plan.fixed_clashes(@bank.networks)
   claim lookalikes.is_full_list(@bank.networks, @decisions, @lookalikes)
   claim if @is_cheapest { costs.costs_least(@bank, @decisions) }
+  claim if @allotment is some(given) { is_demand_of(@bank, @decisions, given.demand) }
+
+// Every range in the sheet is taken, and just the networks that are renumbered need a new one.
+spec fn is_demand_of(bank: Bank, decisions: [Decision], demand: Demand) -> Bool {
+  demand.taken == bank.networks.map(network => network.span)
+    and demand.requests.size == decisions.size
+    and (every at in demand.changes { at < decisions.size })
+    and every at in 0..decisions.size { demand.changes.has(at) == (decisions[at] is :renumber(_)) }
+}
 
 // With no clock or fresh random numbers, the same bank and steps always give the same plan.
 pub fn Report.new(take bank: Bank, search_steps: Size) -> Report uses nothing {
@@ -41,10 +51,32 @@ pub fn Report.new(take bank: Bank, search_steps: Size) -> Report uses nothing {
 
 pub fn Report.give_new_ranges(edit self, take pool: Pool, take requests: List<Request>) {
   require requests.size == @bank.networks.size
+  claim @allotment is some(given)
+    and given.demand.pool == pool
+    and given.demand.requests == requests
+
+  // The pool changes neither the plan nor its costs.
+  claim identical(self, Report { ..old self, allotment: @allotment })
 
   taken = @bank.networks.map(network => network.span)
-  changes = @bill.trips.flat_map(trip => in_printed_order(@bank, trip))
-  @allotment = Allotment(Demand { pool, taken, requests, changes })
+  @allotment = Allotment(Demand { pool, taken, requests, changes: @changes() })
+}
+
+// The networks that are renumbered, in the order in which they're printed.
+fn Report.changes(self) -> List<Size> {
+  claim every at in 0..@decisions.size { result.has(at) == (@decisions[at] is :renumber(_)) }
+  claim every at in result { at < @decisions.size }
+
+  var changes = List<Size>()
+  for done, trip in @bill.trips {
+    invariant every at: Size {
+      changes.has(at) == any i in 0..done { @bill.trips[i].networks.has(at) }
+    }
+
+    changes += in_printed_order(@bank, trip)
+  }
+
+  changes
 }
 
 // How many networks found no room in the pool.
@@ -128,6 +160,8 @@ fn trip_lines(bank: Bank, decisions: [Decision], allotment: Allotment?, trip: Tr
 
 // Sorting brings each branch's work together.
 fn in_printed_order(bank: Bank, trip: Trip) -> List<Size> {
+  claim every at: Size { result.has(at) == trip.networks.has(at) }
+
   trip.networks.sorted_by(at => spelling.key(bank.networks[at].branch))
 }
 
