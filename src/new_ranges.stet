@@ -4,6 +4,8 @@ import ./free_space { FreeSpace, avoids }
 import ./pools { Pool }
 import ./prefixes { Family, Prefix, Request }
 
+part proofs/new_ranges
+
 // What's asked of the pool.
 pub data Demand {
   pool: Pool,
@@ -27,11 +29,27 @@ spec fn Demand.allows(self, spans: [Span?]) -> Bool {
     and (every at in 0..spans.size {
       if spans[at] is some(span) { @changes.has(at) and @suits(at, span) }
     })
-    and every i in 0..spans.size {
-      every j in 0..spans.size {
-        if i != j and spans[i] is some(a) and spans[j] is some(b) { not overlap(a, b) }
-      }
+    and share_no_address(spans)
+}
+
+spec fn share_no_address(spans: [Span?]) -> Bool {
+  every i in 0..spans.size {
+    every j in 0..spans.size {
+      if i != j and spans[i] is some(a) and spans[j] is some(b) { not overlap(a, b) }
     }
+  }
+}
+
+// Every change of that family has a new range.
+spec fn Demand.is_met(self, spans: [Span?], family: Family) -> Bool {
+  spans.size == @requests.size and every at in 0..spans.size {
+    if @changes.has(at) and @requests[at].prefix.family == family { spans[at] is not none }
+  }
+}
+
+// There's a way to fit all of that family's new ranges into the pool's free addresses.
+pub spec fn Demand.can_fit(self, family: Family) -> Bool {
+  any spans: List<Span?> { @allows(spans) and @is_met(spans, family) }
 }
 
 pub type Allotment {
@@ -39,6 +57,11 @@ pub type Allotment {
   pub readonly spans: List<Span?>,  // One for each network: none if it stays, or found no room.
 }
   claim @demand.allows(@spans)
+  claim every at in 0..@spans.size {
+    if @demand.changes.has(at) and @spans[at] is none {
+      not @demand.can_fit(@demand.requests[at].prefix.family)
+    }
+  }
 
 pub fn Allotment.new(take demand: Demand) -> Allotment {
   claim result.demand == demand
@@ -46,7 +69,18 @@ pub fn Allotment.new(take demand: Demand) -> Allotment {
   order = demand.changes.sorted_by(at => serving_order(demand.requests[at].prefix))
   var space = FreeSpace(demand.pool, demand.taken)
   var spans = List<Span?>.filled(demand.requests.size, none)
-  for at in order {
+  for done, at in order {
+    invariant every other in 0..spans.size {
+      if spans[other] is not none {
+        any i in 0..done { order[i] == other }
+      }
+    }
+
+    invariant every i in 0..done {
+      order[i] < spans.size
+        and if spans[order[i]] is none { demand.is_crowded_out(spans, order[i]) } else { true }
+    }
+
     invariant demand.allows(spans)
     invariant every family: Family {
       every span: Span {
@@ -63,6 +97,16 @@ pub fn Allotment.new(take demand: Demand) -> Allotment {
     spans[at] = space.take_block(demand.requests[at].prefix)
   }
 
+  prove every at in 0..spans.size {
+    every other: List<Span?> {
+      if demand.changes.has(at) and spans[at] is none and demand.allows(other) {
+        not demand.is_met(other, demand.requests[at].prefix.family)
+      }
+    }
+  } by {
+    no_other_way(demand, spans, other, at)
+  }
+
   Allotment { demand, spans }
 }
 
@@ -71,4 +115,8 @@ pub fn Allotment.new(take demand: Demand) -> Allotment {
 fn serving_order(prefix: Prefix) -> (Int, Int) { (prefix.length, Int(prefix.family)) }
 
 // How many of the changes got no new range.
-pub fn Allotment.unserved(self) -> Size { @demand.changes.count(at => @spans[at] is none) }
+pub fn Allotment.unserved(self) -> Size {
+  claim (result == 0) == (@demand.can_fit(:ipv4) and @demand.can_fit(:ipv6))
+
+  @demand.changes.count(at => @spans[at] is none)
+}

@@ -17,7 +17,11 @@ pub fn Request.is_large_by_default(self) -> Bool {
   not @has_new_prefix and @prefix.family is :ipv4 and @prefix.length <= 16
 }
 
-pub fn Prefix.host_bits(self) -> Int { @family.bits - @length }
+pub fn Prefix.host_bits(self) -> Int {
+  claim result + @length == if @family is :ipv4 { 32 } else { 128 }
+
+  @family.bits - @length
+}
 
 pub fn Prefix.can_hold(self, devices: Size) -> Bool {
   claim result == match @family {

@@ -80,7 +80,13 @@ fn Report.changes(self) -> List<Size> {
 }
 
 // How many networks found no room in the pool.
-pub fn Report.unserved(self) -> Size { @allotment?.unserved() else 0 }
+pub fn Report.unserved(self) -> Size {
+  claim (result > 0)
+    == (@allotment is some(given)
+      and not (given.demand.can_fit(:ipv4) and given.demand.can_fit(:ipv6)))
+
+  @allotment?.unserved() else 0
+}
 
 pub fn Report.warnings(self) -> List<Text> {
   claim result.size == @lookalikes.size
