@@ -53,7 +53,6 @@ pub fn FreeSpace.new(pool: Pool, taken: [Span]) -> FreeSpace {
   in_order = taken.sorted_by(span => span.first)
   var gaps = List<Gap>()
   for done, range in pool.ranges {
-    invariant are_apart(gaps)
     invariant every gap in gaps {
       avoids(gap.span, taken) and any at in 0..done {
         pool.ranges[at].prefix.family == gap.family and is_inside(gap.span, pool.ranges[at].span)
@@ -95,13 +94,6 @@ fn parts_left(whole: Span, taken: [Span]) -> List<Span> {
   for done, span in taken {
     invariant is_inside(rest, whole) and rest.last == whole.last
     invariant every at in 0..done { not overlap(rest, taken[at]) }
-    invariant every part in parts {
-      is_inside(part, whole) and avoids(part, taken) and part.last < rest.first
-    }
-
-    invariant every j in 0..parts.size {
-      every i in 0..j { parts[i].last < parts[j].first }
-    }
 
     invariant every free: Span {
       if is_inside(free, whole) and avoids(free, taken) {
@@ -177,7 +169,6 @@ fn cut_out(edit gaps: List<Gap>, at: Size, block: Span) {
   }
 
   spec added = gaps.size - (old gaps).size
-  prove every i in 0..at { gaps[i] == (old gaps)[i] }
   prove every i in at + 1..(old gaps).size { gaps[i + added] == (old gaps)[i] }
   prove every free: Span {
     if is_inside(free, span) and not overlap(free, block) {

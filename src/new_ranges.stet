@@ -81,7 +81,6 @@ pub fn Allotment.new(take demand: Demand) -> Allotment {
         and if spans[order[i]] is none { demand.is_crowded_out(spans, order[i]) } else { true }
     }
 
-    invariant demand.allows(spans)
     invariant every family: Family {
       every span: Span {
         space.is_free(family, span)

@@ -45,12 +45,12 @@ pub spec fn Prefix.has_block(self, span: Span) -> Bool {
   span.last - span.first + 1 == size and (span.first - i128.min_value()) % size == 0
 }
 
+// Two blocks only overlap if the larger holds the smaller.
 pub proof fn blocks_nest(small: Prefix, inner: Span, large: Prefix, outer: Span) {
   require small.has_block(inner), large.has_block(outer), small.host_bits() <= large.host_bits()
   require overlap(inner, outer)
   claim is_inside(inner, outer)
 
-  shift_of_sum(small.host_bits(), large.host_bits() - small.host_bits())
   multiples_nest(
     inner.first - i128.min_value(),
     outer.first - i128.min_value(),
@@ -68,11 +68,6 @@ proof fn multiples_nest(inner: Int, outer: Int, size: Int, times: Int) {
     outer % (size * times) == 0
   require inner < outer + size * times, outer < inner + size
   claim outer <= inner and inner + size <= outer + size * times
-
-  a = inner / size
-  b = outer / (size * times) * times
-  prove inner == a * size and outer == b * size
-  prove b <= a and a + 1 <= b + times
 }
 
 pub fn Prefix.lowest_block_in(self, span: Span) -> Span? {
@@ -99,7 +94,6 @@ fn Prefix.block_around(self, address: i128) -> Span {
     if @has_block(other) and overlap(other, result) { other == result }
   } by {
     blocks_nest(self, other, self, result)
-    blocks_nest(self, result, self, other)
   }
 
   host_bits = @host_bits()
@@ -107,10 +101,7 @@ fn Prefix.block_around(self, address: i128) -> Span {
     return Span { first: i128.min_value(), last: i128.max_value() }
   }
 
-  prove (i128.max_value() >> (127 - host_bits)) + 1 == 1 << host_bits by { cases host_bits }
   proof shift_of_sum(127 - host_bits, host_bits)
   first = (address >> host_bits) << host_bits
-  prove first - i128.min_value()
-    == ((address >> host_bits) + (1 << (127 - host_bits))) * (1 << host_bits)
   Span { first, last: first + (i128.max_value() >> (127 - host_bits)) }
 }

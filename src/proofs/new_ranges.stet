@@ -59,8 +59,8 @@ proof fn no_other_way(demand: Demand, ours: [Span?], theirs: [Span?], at: Int) {
     size_below(our_peers[peer], end) <= size_below(their_peers[peer], end)
   }
 
+  // This is the contradiction: no peer of ours has more addresses than theirs, and one has fewer.
   prove size_below(our_peers[at], end) < size_below(their_peers[at], end)
-  smaller_in_all(our_peers, their_peers, at, end)
 }
 
 proof fn a_peer_took_it(
@@ -149,10 +149,7 @@ proof fn covering_takes_as_many(inner: [Span?], outer: [Span?], limit: Int) {
   decreases limit - i128.min_value()
   claim total_below(inner, limit) <= total_below(outer, limit)
 
-  if limit <= i128.min_value() {
-    prove total_below(inner, limit) == 0
-    return
-  }
+  if limit <= i128.min_value() { return }
 
   covering_takes_as_many(inner, outer, limit - 1)
   one_more_address(inner, limit - 1)
@@ -167,18 +164,4 @@ proof fn one_more_address(spans: [Span?], address: Int) {
   claim if share_no_address(spans) { added <= 1 }
 
   if spans.size > 0 { one_more_address(spans[..spans.size - 1], address) }
-}
-
-proof fn smaller_in_all(less: [Span?], more: [Span?], at: Int, limit: Int) {
-  require less.size == more.size
-  require every i in 0..less.size { size_below(less[i], limit) <= size_below(more[i], limit) }
-  decreases less.size
-  claim total_below(less, limit) <= total_below(more, limit)
-  claim if 0 <= at < less.size and size_below(less[at], limit) < size_below(more[at], limit) {
-    total_below(less, limit) < total_below(more, limit)
-  }
-
-  if less.size > 0 {
-    smaller_in_all(less[..less.size - 1], more[..more.size - 1], at, limit)
-  }
 }
