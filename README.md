@@ -1,8 +1,8 @@
 # Which Branches Must Renumber
 
 Finds clashing address ranges among branches that are joining one network, and chooses which
-networks to renumber, counting the effort for each device and one trip for each island. It doesn't
-pick their new ranges, which have to avoid each other and those that stay.
+networks to renumber, counting the effort for each device and one trip for each island. Given a pool
+of addresses, it also picks their new ranges.
 
 ## Running it
 Building needs Python 3.11 or later and a C compiler. Keep `tmp/main.foreign` beside the program.
@@ -38,6 +38,7 @@ each network:
 | `devices` | How many devices would need a new address |
 | `fixed` | `yes` if it can't be renumbered, or else `no` |
 | `zones` | Optional words, such as `core atm`. Networks that share a zone must communicate, and one with no zone must communicate with all. Words such as `all`, `n/a` and `core/atm` are refused. A zone with only one network gets a warning, since it may be a typo. So does a file without this column, since it may be misnamed |
+| `new_prefix` | Optional, and only read with `--pool`. The new range's length, such as `26` or `/26`, where blank means the old length. One that's written must be from 1 to 32, or to 128 for IPv6, and must hold the row's devices, even if the row stays. IPv4 loses two addresses, except in a /31 or /32 |
 
 A misspelled zone hides clashes, so list your zones, as in `--zones "core atm cctv"`. Each row with
 any other zone is then refused. Without that option, a typo such as `coer` in two or more rows is
@@ -58,8 +59,47 @@ first, and `--search 500` lets it work ten times as long. A generated bank of 20
 number of networks.
 
 It exits with 0 if the plan resolves every clash, 1 if it lists clashes between fixed networks as
-`UNRESOLVED`, 2 for bad input, and 3 if the output couldn't be written. A closed pipe, as with
-`| head`, ends it with 141.
+`UNRESOLVED`, 2 for bad input, and 3 if the output couldn't be written. It exits with 4 in place of
+0 if a network found no room in the pool. A closed pipe, as with `| head`, ends it with 141.
+
+## Giving out new ranges
+`--pool` lists the addresses to hand out, separated by spaces or commas:
+
+    tmp/main example/islands.csv example/networks.csv --device-cost 150000 \
+      --pool "10.64.0.0/12 172.20.0.0/16"
+
+```
+Jawa: one trip at Rp 1,500,000, 35 devices at Rp 5,250,000
+  Renumber Surabaya / tellers (192.168.1.0/24), 35 devices
+    clashes with Ambon / tellers (192.168.1.0/24) on Ambon, which stays
+    new range 10.64.0.0/24
+
+Flores: one trip at Rp 9,000,000, 20 devices at Rp 3,000,000
+  Renumber Ende / tellers (10.0.4.0/24), 9 devices
+    clashes with Jakarta / data center (10.0.0.0/16) on Jawa, which is fixed
+    new range 10.64.1.0/24
+  Renumber Maumere / tellers (192.168.2.0/25), 11 devices
+    clashes with Denpasar / tellers (192.168.2.0/24) on Bali, which stays
+    new range 10.64.2.0/25
+
+Travel: Rp 10,500,000 for 2 trips
+Effort: Rp 8,250,000 for 55 devices in 3 networks
+Total:  Rp 18,750,000
+No plan costs less.
+```
+
+The pool's ranges are written like a `range` cell, and get the same refusals and warning. They can't
+overlap each other, and one that's written as IPv6 can't overlap `::ffff:0:0/96`.
+
+Every range in the sheet counts as taken, even one that changes, since trips happen on different
+days. The largest new ranges are served first, and equal ones in the report's order. Each gets the
+lowest free block in the first pool range that has one, and that's written as its own kind, IPv4 or
+IPv6. A block never spans two pool ranges, so list two halves as one range.
+
+A new range keeps its old length, unless `new_prefix` gives another. An IPv4 change that asks for a
+/16 or larger without it gets a warning. Where no block is free, the third line reads
+`no room in the pool for a /24`, and a `NO ROOM` line before the totals counts those networks. They
+still count in the costs. With 20,000 networks, half of them changing, a pool adds under a second.
 
 ## What's proved
 For the networks as they were read, wherever the search stops:
@@ -77,6 +117,13 @@ For the networks as they were read, wherever the search stops:
   the later one is found, once, with its first partner and the first network that both must reach.
   No other is found. Each gets one warning, whose wording and printing are only tested.
 
+For the pool and the lengths as they were read:
+- Each new range has the length asked for and no host bits, and is inside a pool range of its kind.
+  It shares no address with a range in the sheet or with another new range. Only a change gets one.
+- A change only goes without if there's no way to fit all the new ranges of its kind, each inside
+  one pool range. The count behind `NO ROOM` is above 0 just when one of the kinds can't be fitted.
+- Giving out the ranges changes neither the plan nor its costs.
+
 As the input is read:
 - A range with no mask, or with the wildcard mask for any length from /1 to /32, is refused,
   whatever Python makes of it. So is `0.0.0.0/255.255.255.255`, though after another address that
@@ -86,19 +133,26 @@ As the input is read:
   accepted if Python reads it and finds no host bits.
 - Given a list of zones, the reader never returns a network with a zone outside it. That the list is
   what `--zones` said, and that just the rows with another zone are refused, is only tested.
+- No two ranges of a pool that's accepted overlap.
+- The check that a prefix holds a number of devices is exact. That each written `new_prefix` goes
+  through it is only tested.
 - The check for costs that are too large fails just when the devices, or the cost of visiting every
   island and renumbering everything, would reach 2^63.
 
 ## What's checked as it runs
 The proofs are about runs that finish. The search's indexes and sums are checked as it runs, so a
 slip there would stop the program, and not give a wrong plan. So are the indexes in the search for
-networks that a third can't tell apart.
+networks that a third can't tell apart, the arithmetic on the pool's addresses, and that no network
+is given two new ranges.
 
 ## What's only tested
 - Reading the files, including the zones, which networks are fixed and which names are the same. A
   slip there could hide a clash from all of the proofs, or count one island as two.
 - That Python gives a range's true addresses, and that every netmask from /1 to /32 is accepted.
 - The warnings of a range that isn't private, a missing `zones` column and a zone with one network.
+- Reading `--pool` and `new_prefix`, and their warnings.
+- Which of the free blocks each change gets, and how it's spelled and printed. Small pools are
+  compared with a plain model, and a script checks 10,000 printed changes against another.
 - That the search finishes on small banks, and that the cost is low where it stops early. Plans for
   small banks are also compared with trying every possibility.
 - The report's other lines, their order, printing it all and the exit codes. Whole reports are
