@@ -1,9 +1,10 @@
 # Notes
 
 ## Open questions
-- Should a row with a blank `new_prefix` be refused if its old length is /0, or is too small for its
-  devices? For now only a length that's written in the column is checked, so a sheet that's accepted
-  without the column is also accepted with `--pool`. Such a row asks for its old length.
+- With `--csv`, where should clashes between fixed networks go? The sheet may hold nothing else, but
+  rule 3 says that we're told of each. For now the report's `UNRESOLVED` lines go to standard error.
+- Should the sheet guard a name that starts with `=`, `+`, `-` or `@`, which a spreadsheet may run as
+  a formula? For now it doesn't, since names are to be spelled as in the report.
 
 ## Rules that must always hold
 1. No two networks that we leave unchanged, and that must communicate, share an address, unless
@@ -23,6 +24,9 @@
 12. We're only told NO ROOM if there's no way to fit all of the new ranges into the pool's free
     addresses of their kind.
 13. The pool never changes which networks are renumbered, or the costs.
+14. The sheet that `--csv` prints has just the changes that the report would have, each once, with
+    the same new ranges.
+15. Each of its rows reads back as seven cells, whatever the names hold.
 
 ## Other rules
 - Two masks are valid both as netmasks and as wildcards. `/0.0.0.0` is always refused.
@@ -51,7 +55,13 @@
 - A new range has no IPv6 scope, even if its pool range was written with one.
 - A `new_prefix` is plain digits, after at most one slash, so `-` and `26.0` are refused. A network
   written as IPv6 loses no addresses, even in `::ffff:0:0/96`.
+- A row with a blank `new_prefix` is never refused for its length, even if that's /0 or is too small
+  for its devices. It asks for its old length.
 - The warnings of changes that ask for a /16 or larger come last, in the report's order.
+- With `--csv`, the `UNRESOLVED` lines come after the warnings and before the sheet. Nothing says
+  whether the plan is the cheapest, or counts the networks that found no room.
+- A line break or another control character in a name is printed as U+FFFD, in the report and with
+  `--csv`, so a row is always one line.
 - Two networks of one branch can clash with each other.
 - Every device costs the same, `--device-cost`. A network with no devices still takes a trip to
   renumber.
