@@ -1,10 +1,11 @@
-// renumber ISLANDS NETWORKS --device-cost RUPIAH [--zones ZONES] [--pool RANGES]
+// renumber ISLANDS NETWORKS --device-cost RUPIAH [--zones ZONES] [--pool RANGES] [--csv]
 //
 // Prints which networks to renumber, by island, and the clash that justifies each change.
 import cli
 import io
 import printf
 import ./bank { Bank, Rupiah }
+import ./csv_line
 import ./inventory { Inventory }
 import ./pools { Pool }
 import ./prefixes { Request }
@@ -20,6 +21,7 @@ data Options {
   search: u32 = 50,     // how long to look for a cheaper plan, in millions of steps
   zones: Text?,         // all of the zones, as in "core atm cctv"; a row with another is refused
   pool: Text?,          // ranges to hand out, as in "10.64.0.0/12"; a new_prefix column sets sizes
+  csv: Bool,            // print a sheet for the crews, with a row for each change, and no report
 }
 
 Options is cli.Cli {
@@ -111,13 +113,21 @@ fn run(options: Options) -> Outcome {
   var found = Report(bank, Int(options.search) * 1_000_000)
   if pool is some(listed) { found.give_new_ranges(listed, requests) }
   for message in found.warnings() + found.size_warnings() { warn(message) }
-  io.with_stdout(add => found.each_line(line => add("{printable(line)}\n"))) catch e {
+  (if options.csv { print_crew_sheet(found) } else { print_report(found) }) catch e {
     complain("the output is incomplete: {e}")
     return :output_lost
   }
 
   if not found.unresolved.is_empty() { return :unresolved }
   if found.unserved() > 0 { :no_room } else { :resolved }
+}
+
+fn print_report(found: Report) {
+  io.with_stdout(add => found.each_line(line => add("{printable(line)}\n")))
+}
+
+fn print_crew_sheet(found: Report) {
+  io.with_stdout(add => for row in found.crew_sheet() { add("{csv_line.of(row)}\n") })
 }
 
 fn warn(message: Str) { complain("warning: {message}") }

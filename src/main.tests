@@ -652,3 +652,116 @@ test "each IPv4 change that keeps a /16 or larger gets a warning, with room or w
     expect roomy.exit_code == 0 and roomy.stderr == stderr
   })
 }
+
+const crew_header = "island,branch,network,range,devices,new_range,clashes_with\n"
+
+fn crew_sheet(rows: Str) -> Text { "{crew_header}{rows}\n" }
+
+test "--csv prints a sheet in place of the report" with scenarios {
+  rows = "Bali,Ubud,tellers,192.168.1.0/24,4,no,\nJawa,Bogor,tellers,192.168.1.0/24,5,no,"
+  stdout = crew_sheet(
+    "Jawa,Bogor,tellers,192.168.1.0/24,5,10.64.0.0/24,Ubud / tellers (192.168.1.0/24) on Bali"
+  )
+  on_two_islands(rows, () => {
+    expect run_command("{at_ten} --csv --pool 10.64.0.0/16") == CommandResult { stdout }
+  })
+}
+
+test "its rows are in the report's order, with plain digits, and no new range without a pool"
+    with scenarios {
+  rows = """
+    Jawa,Jakarta,data center,192.168.0.0/16,400,yes,
+    Bali,Ubud,tellers,192.168.1.0/255.255.255.0,4,no,
+    Jawa,Solo,office,192.168.8.0/21,1200,no,
+    Jawa,Bogor,tellers,192.168.4.0/24,5,no,
+    Jawa,Bogor,atm,192.168.3.0/26,0,no,
+    Bali,Kuta,tellers,10.1.0.0/24,7,no,
+    """
+  changes = """
+    Jawa,Bogor,tellers,192.168.4.0/24,5,,Jakarta / data center (192.168.0.0/16) on Jawa
+    Jawa,Bogor,atm,192.168.3.0/26,0,,Jakarta / data center (192.168.0.0/16) on Jawa
+    Jawa,Solo,office,192.168.8.0/21,1200,,Jakarta / data center (192.168.0.0/16) on Jawa
+    Bali,Ubud,tellers,192.168.1.0/24,4,,Jakarta / data center (192.168.0.0/16) on Jawa
+    """
+  on_two_islands(rows, () => {
+    expect run_command("{at_ten} --csv") == CommandResult { stdout: crew_sheet(changes) }
+  })
+}
+
+test "just the cells with a comma or a double quote are quoted" with scenarios {
+  rows = """
+    Bali,"Ubud, Raya",tellers,192.168.1.0/24,4,no,
+    "Jawa, Barat",Bogor; Kota,"the ""old"" lan",192.168.1.0/24,5,no,
+    """
+  stdout = crew_sheet(
+    `"Jawa, Barat",Bogor; Kota,"the ""old"" lan",192.168.1.0/24,5,,`
+      + `"Ubud, Raya / tellers (192.168.1.0/24) on Bali"`
+  )
+  with_files("island,travel_cost\n\"Jawa, Barat\",1000\nBali,3000\n", "{header}{rows}\n", () => {
+    expect run_command("{at_ten} --csv") == CommandResult { stdout }
+  })
+}
+
+test "a name can't add a row, and an IPv6 scope can't add a cell" with scenarios {
+  rows = "Bali,\"a\r\nb\",lan,fe80::/64,1,yes,\nJawa,\"x\ny\u{1b}\",lan,\"fe80::%c,d/64\",1,no,"
+  stdout = crew_sheet(
+    "Jawa,x\u{fffd}y\u{fffd},lan,\"fe80::%c,d/64\",1,,a\u{fffd}\u{fffd}b / lan (fe80::/64) on Bali"
+  )
+  on_two_islands(rows, () => {
+    expect run_command("{at_ten} --csv") == CommandResult { stdout }
+  })
+}
+
+test "a row says where the pool had no room, and the exit code is still 4" with scenarios {
+  rows = """
+    Jawa,Jakarta,data center,192.168.0.0/16,400,yes,,
+    Jawa,Bogor,atm,192.168.3.0/24,2,no,,28
+    Jawa,Solo,office,192.168.6.0/23,30,no,,
+    Bali,Ubud,tellers,192.168.1.0/25,4,no,,
+    """
+  changes = """
+    Jawa,Bogor,atm,192.168.3.0/24,2,10.64.0.128/28,Jakarta / data center (192.168.0.0/16) on Jawa
+    Jawa,Solo,office,192.168.6.0/23,30,no room,Jakarta / data center (192.168.0.0/16) on Jawa
+    Bali,Ubud,tellers,192.168.1.0/25,4,10.64.0.0/25,Jakarta / data center (192.168.0.0/16) on Jawa
+    """
+  with_new_prefixes(rows, () => {
+    expect run_command("{at_ten} --csv --pool 10.64.0.0/24")
+      == CommandResult { exit_code: 4, stdout: crew_sheet(changes) }
+  })
+}
+
+test "with nothing to renumber there's just the header, and warnings stay off it" with scenarios {
+  rows = "Bali,Ubud,tellers,192.168.1.0/24,4,no,\nJawa,Bogor,tellers,192.186.1.0/24,5,no,"
+  stderr = "renumber: warning: networks.csv:3: 192.186.1.0/24 isn't a private range\n"
+  on_two_islands(rows, () => {
+    expect run_command("{at_ten} --csv") == CommandResult { stdout: crew_header, stderr }
+  })
+}
+
+test "bad input doesn't even get the header" with scenarios {
+  rows = "Bali,Ubud,tellers,192.168.1.0/0.0.0.255,4,no,\nJawa,Bogor,tellers,192.168.1.0/24,5,no,"
+  on_two_islands(rows, () => {
+    expect run_command("{at_ten} --csv") == refusal(
+      "renumber: networks.csv:2: range \"192.168.1.0/0.0.0.255\" has a wildcard mask, which "
+        + "Python would read as 192.168.1.0/24; write the prefix length you mean\n"
+    )
+  })
+}
+
+test "ranges are spelled as in the report, and a blank new_prefix is never too small"
+    with scenarios {
+  rows = """
+    Bali,Ubud,tellers,fd00:1::/64,4,no,,
+    Jawa,Bogor,tellers,FD00:0001:0:0::/64,5,no,,
+    Bali,Kuta,atm,10.1.0.0/24,3,no,,
+    Jawa,Solo,atm,10.1.0.0/29,40,no,,
+    """
+  changes = """
+    Jawa,Bogor,tellers,fd00:1::/64,5,fd00:2::/64,Ubud / tellers (fd00:1::/64) on Bali
+    Jawa,Solo,atm,10.1.0.0/29,40,10.64.0.0/29,Kuta / atm (10.1.0.0/24) on Bali
+    """
+  with_new_prefixes(rows, () => {
+    expect run_command("{at_ten} --csv --pool '10.64.0.0/16 fd00:2::/48'")
+      == CommandResult { stdout: crew_sheet(changes) }
+  })
+}

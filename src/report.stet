@@ -172,9 +172,35 @@ fn in_printed_order(bank: Bank, trip: Trip) -> List<Size> {
 }
 
 fn new_range_line(allotment: Allotment, at: Size) -> Text {
-  prefix = allotment.demand.requests[at].prefix
-  block = allotment.spans[at] else return "no room in the pool for a /{prefix.length}"
-  "new range {address_range.spell(block, prefix)}"
+  if new_range(allotment, at) is some(range) { return "new range {range}" }
+  "no room in the pool for a /{allotment.demand.requests[at].prefix.length}"
+}
+
+fn new_range(allotment: Allotment, at: Size) -> Text? {
+  address_range.spell(try allotment.spans[at], allotment.demand.requests[at].prefix)
+}
+
+const crew_headings: List<Text> = [
+  "island", "branch", "network", "range", "devices", "new_range", "clashes_with",
+]
+
+// The cells of the crews' sheet: a header, and then a row for each change.
+pub fn Report.crew_sheet(self) -> List<List<Text>> {
+  [crew_headings] + @changes().map(at => @crew_row(at))
+}
+
+fn Report.crew_row(self, at: Size) -> List<Text> {
+  network = @bank.networks[at]
+  :renumber(other) = @decisions[at] else panic("only a network that changes has a row")
+  [
+    @bank.islands[network.island].name,
+    network.branch,
+    network.name,
+    network.range,
+    "{network.devices}",
+    if @allotment is some(given) { new_range(given, at) else "no room" } else { "" },
+    located(@bank, other),
+  ]
 }
 
 fn Report.total_lines(self) -> List<Text> {

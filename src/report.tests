@@ -150,3 +150,40 @@ test "a pool only adds a line to each change, and a count of those with no room"
   report.give_new_ranges(pools.read("10.64.0.0/23"), List.filled(bank.networks.size, request))
   expect lines_of(report) == expected
 }
+
+// Copies the changes out of the report, as the crews did.
+fn rows_copied_from(lines: [Text]) -> List<List<Text>> {
+  var rows = List<List<Text>>(), island = ""
+  for line in lines {
+    if line.cut_text(": one trip at ") is (name, some(_)) { island = name }
+    if line.strip_prefix("  Renumber ") is some(change) {
+      (branch, some(after_branch)) = change.cut_text(" / ") else panic("no branch")
+      (name, some(after_name)) = after_branch.cut_text(" (") else panic("no name")
+      (range, some(devices)) = after_name.cut_text("), ") else panic("no range")
+      rows.push([island, branch, name, range, devices.cut(' ').0, "", ""])
+    }
+
+    edit row = rows.last() else continue
+    if line.strip_prefix("    clashes with ") is some(other) {
+      row[6] = other.cut_text(", which").0
+    }
+
+    if line.strip_prefix("    new range ") is some(range) { row[5] = range }
+    if line.starts_with("    no room ") { row[5] = "no room" }
+  }
+
+  rows
+}
+
+test "the crews' sheet has the report's changes, with a pool or without" (seed: u32) {
+  bank = named_bank(seed)
+  var report = Report(bank, 10_000_000), rng = random.new(seed)
+  expect report.crew_sheet()[1..] == rows_copied_from(lines_of(report))
+
+  requests = bank.networks.map(_ => {
+    Request { prefix: Prefix { family: :ipv4, length: rng.between(23, 26) }, has_new_prefix: true }
+  })
+
+  report.give_new_ranges(pools.read("10.64.0.0/23"), requests)
+  expect report.crew_sheet()[1..] == rows_copied_from(lines_of(report))
+}
