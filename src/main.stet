@@ -127,6 +127,8 @@ fn print_report(found: Report) {
 }
 
 fn print_crew_sheet(found: Report) {
+  // The sheet has no place for clashes between fixed networks, and we must still be told of them.
+  found.each_unresolved_line(line => complain(line))
   io.with_stdout(add => for row in found.crew_sheet() { add("{csv_line.of(row)}\n") })
 }
 

@@ -765,3 +765,28 @@ test "ranges are spelled as in the report, and a blank new_prefix is never too s
       == CommandResult { stdout: crew_sheet(changes) }
   })
 }
+
+test "with --csv, each clash between fixed networks goes to standard error, after the warnings"
+    with scenarios {
+  rows = """
+    Jawa,Jakarta,atm,10.0.0.0/24,40,yes,
+    Bali,Kuta,atm,10.0.0.0/25,10,yes,
+    Bali,"x
+    y",atm,10.0.0.128/25,10,yes,
+    Jawa,Bogor,tellers,10.0.0.0/23,5,no,
+    """
+  stdout =
+    crew_sheet("Jawa,Bogor,tellers,10.0.0.0/23,5,no room,Jakarta / atm (10.0.0.0/24) on Jawa")
+  jakarta = "Jakarta / atm (10.0.0.0/24) on Jawa"
+  stderr = """
+    renumber: warning: --pool: 11.0.0.0/24 isn't a private range
+    renumber: UNRESOLVED: 2 clashes between fixed networks
+    renumber:   {jakarta} clashes with Kuta / atm (10.0.0.0/25) on Bali
+    renumber:   {jakarta} clashes with x\u{fffd}y / atm (10.0.0.128/25) on Bali
+
+    """
+  on_two_islands(rows, () => {
+    expect run_command("{at_ten} --csv --pool 11.0.0.0/24")
+      == CommandResult { exit_code: 1, stdout, stderr }
+  })
+}

@@ -122,14 +122,8 @@ pub fn Report.each_line<E>(self, print: fn(Str) fails E) {
     print("")
   }
 
-  if not @unresolved.is_empty() {
-    print("UNRESOLVED: {@unresolved.size.with_noun("clash", "clashes")} between fixed networks")
-    for pair in @unresolved {
-      print("  {located(@bank, pair.first)} clashes with {located(@bank, pair.second)}")
-    }
-
-    print("")
-  }
+  @each_unresolved_line(print)
+  if not @unresolved.is_empty() { print("") }
 
   if @unserved() > 0 {
     print("NO ROOM: {@unserved().with_noun("network")} got no new range")
@@ -138,6 +132,14 @@ pub fn Report.each_line<E>(self, print: fn(Str) fails E) {
 
   for line in @total_lines() { print(line) }
   print(@verdict())
+}
+
+pub fn Report.each_unresolved_line<E>(self, print: fn(Str) fails E) {
+  if @unresolved.is_empty() { return }
+  print("UNRESOLVED: {@unresolved.size.with_noun("clash", "clashes")} between fixed networks")
+  for pair in @unresolved {
+    print("  {located(@bank, pair.first)} clashes with {located(@bank, pair.second)}")
+  }
 }
 
 fn Report.verdict(self) -> Str {
