@@ -67,8 +67,12 @@ fn Report.changes(self) -> List<Size> {
   claim every at in 0..@decisions.size { result.has(at) == (@decisions[at] is :renumber(_)) }
   claim every at in result { at < @decisions.size }
 
+  // So none is listed twice.
+  claim result.size == @decisions.count(decision => decision is :renumber(_))
+
   var changes = List<Size>()
   for done, trip in @bill.trips {
+    invariant changes.size == @bill.trips[..done].sum(each => each.networks.size)
     invariant every at: Size {
       changes.has(at) == any i in 0..done { @bill.trips[i].networks.has(at) }
     }
@@ -188,10 +192,30 @@ const crew_headings: List<Text> = [
 
 // The cells of the crews' sheet: a header, and then a row for each change.
 pub fn Report.crew_sheet(self) -> List<List<Text>> {
+  spec changes = @changes()
+  claim every row in result { row.size == 7 }
+  claim result.size == 1 + changes.size and result[0] == crew_headings
+  claim every i in 0..changes.size { @is_row_for(changes[i], result[i + 1]) }
+
   [crew_headings] + @changes().map(at => @crew_row(at))
 }
 
+// The row names that network, and the one that it must change for. Python spells any new range.
+spec fn Report.is_row_for(self, at: Size, row: [Text]) -> Bool {
+  network = @bank.networks.get(at) else return false
+  some(:renumber(other)) = @decisions.get(at) else return false
+  row.size == 7
+    and row[0] == @bank.islands[network.island].name
+    and row[1] == network.branch
+    and row[2] == network.name
+    and row[3] == network.range
+    and row[4] == decimal(network.devices)
+    and row[6] == located(@bank, other)
+}
+
 fn Report.crew_row(self, at: Size) -> List<Text> {
+  claim @is_row_for(at, result)
+
   network = @bank.networks[at]
   :renumber(other) = @decisions[at] else panic("only a network that changes has a row")
   [
