@@ -78,7 +78,6 @@ proof fn doubled_quotes_are_undone(reader: Reader, text: [u8]) {
     before = text[..at]
     after = text[at + 1..]
     quoted_text_is_kept(reader, before)
-    reads_in_turn(reader, before, "\"\"")
     prove reader.read(before + "\"\"") == reader.adding(before + "\"", :quoted_cell)
     reads_in_turn(reader, before + "\"\"", after.replace("\"", "\"\""))
     doubled_quotes_are_undone(reader.adding(before + "\"", :quoted_cell), after)
@@ -96,7 +95,6 @@ proof fn cell_reads_back(done: [[u8]], cell: [u8]) {
     inside = cell.replace("\"", "\"\"")
     reads_in_turn(after_cells(done), "\"", inside)
     doubled_quotes_are_undone(after_cells(done).read("\""), cell)
-    reads_in_turn(after_cells(done), "\"" + inside, "\"")
   } else {
     bare_text_is_kept(done, cell)
   }
@@ -112,9 +110,6 @@ proof fn row_reads_back(cells: [[u8]]) {
   if earlier.size > 0 {
     start = earlier.map(cell => written(cell)).join(",")
     row_reads_back(earlier)
-    prove cells.map(cell => written(cell)).join(",") == start + "," + written(last)
-    reads_in_turn(after_cells([]), start, ",")
-    prove after_cells([]).read(start + ",") == after_cells(earlier)
     reads_in_turn(after_cells([]), start + ",", written(last))
   }
 }
