@@ -2,7 +2,8 @@
 
 Finds clashing address ranges among branches that are joining one network, and chooses which
 networks to renumber, counting the effort for each device and one trip for each island. Given a pool
-of addresses, it also picks their new ranges.
+of addresses, it also picks their new ranges. It prints the work as a report, or as a sheet for the
+crews.
 
 ## Running it
 Building needs Python 3.11 or later and a C compiler. Keep `tmp/main.foreign` beside the program.
@@ -101,6 +102,29 @@ A new range keeps its old length, unless `new_prefix` gives another. An IPv4 cha
 `no room in the pool for a /24`, and a `NO ROOM` line before the totals counts those networks. They
 still count in the costs. With 20,000 networks, half of them changing, a pool adds under a second.
 
+## A sheet for the crews
+`--csv` prints a sheet in place of the report, with a row for each renumbered network, in the
+report's order:
+
+    tmp/main example/islands.csv example/networks.csv --device-cost 150000 \
+      --pool 10.64.0.0/12 --csv > work.csv
+
+```
+island,branch,network,range,devices,new_range,clashes_with
+Jawa,Surabaya,tellers,192.168.1.0/24,35,10.64.0.0/24,Ambon / tellers (192.168.1.0/24) on Ambon
+Flores,Ende,tellers,10.0.4.0/24,9,10.64.1.0/24,Jakarta / data center (10.0.0.0/16) on Jawa
+Flores,Maumere,tellers,192.168.2.0/25,11,10.64.2.0/25,Denpasar / tellers (192.168.2.0/24) on Bali
+```
+
+`new_range` is empty without `--pool`, and is `no room` where the pool had none. With nothing to
+renumber, there's just the header. The sheet is UTF-8, and only a cell with a comma or a double quote
+is quoted. Names are spelled as in the report, so a spreadsheet may take one that starts with `=`
+for a formula.
+
+Warnings and exit codes are as without `--csv`. Clashes between fixed networks have no row, so the
+report's `UNRESOLVED` lines go to standard error. The costs are left out, and so is the line that
+says whether the plan is the cheapest.
+
 ## What's proved
 For the networks as they were read, wherever the search stops:
 - No two unchanged networks that must communicate share an address, unless both are fixed.
@@ -123,6 +147,12 @@ For the pool and the lengths as they were read:
 - A change only goes without if there's no way to fit all the new ranges of its kind, each inside
   one pool range. The count behind `NO ROOM` is above 0 just when one of the kinds can't be fitted.
 - Giving out the ranges changes neither the plan nor its costs.
+
+For the crews' sheet:
+- After the header, there's one row for each renumbered network, and no other. It has that network's
+  island, branch, name, range and devices.
+- Every row has seven cells. Whatever they hold, the line that's made of them is well-formed CSV,
+  and reads back as those cells, with their control characters replaced.
 
 As the input is read:
 - A range with no mask, or with the wildcard mask for any length from /1 to /32, is refused,
@@ -153,6 +183,9 @@ is given two new ranges.
 - Reading `--pool` and `new_prefix`, and their warnings.
 - Which of the free blocks each change gets, and how it's spelled and printed. Small pools are
   compared with a plain model, and a script checks 10,000 printed changes against another.
+- That the crews' sheet has the report's order, new ranges and wording of each clash, that no other
+  cell is quoted, and printing it and its `UNRESOLVED` lines. It's compared with the report on small
+  banks, and by a script on 20,000 networks with awkward names.
 - That the search finishes on small banks, and that the cost is low where it stops early. Plans for
   small banks are also compared with trying every possibility.
 - The report's other lines, their order, printing it all and the exit codes. Whole reports are
