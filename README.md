@@ -126,47 +126,53 @@ report's `UNRESOLVED` lines go to standard error. The costs are left out, and so
 says whether the plan is the cheapest.
 
 ## What's proved
-For the networks as they were read, wherever the search stops:
+The proofs are about the networks, the pool and the lengths as they were read. Reading them and
+printing the answers are only tested, except where this list says otherwise. So a row that's misread
+or lost can still hide a clash.
+
+The plan, even if the search stops early:
 - No two unchanged networks that must communicate share an address, unless both are fixed.
 - A fixed network is never chosen, and every clash between two fixed networks is found, once.
-- Each change names a network that stays and that really clashes with it. That's the first fixed
-  one in the file, or else the first that stays.
+- Each change names a network that stays and that really clashes with it. That's the first such
+  fixed network in the file, or if none is fixed, the first such network.
 - There's one trip to each island that has work and to no other. It lists each of that island's
   changes once, and counts their devices.
 - The text of the `Travel`, `Effort` and `Total` lines is right for the plan. They count each trip,
   and each renumbered network and device, once.
-- The verdict is only "No plan costs less" if that's true of every plan that changes no fixed
-  network, and leaves no clash but those between fixed networks. The lemmas are in src/proofs/.
+- The last line only says "No plan costs less" if no cheaper plan keeps the first two rules above.
 - If two networks that stay share an address and needn't communicate, but must both reach a third,
-  the later one is found, once, with its first partner and the first network that both must reach.
-  No other is found. Each gets one warning, whose wording and printing are only tested.
+  the later one in the file gets one warning. No other network gets that warning. It's about the
+  first such partner and the first such third in the file, but its wording is only tested.
 
-For the pool and the lengths as they were read:
-- Each new range has the length asked for and no host bits, and is inside a pool range of its kind.
-  It shares no address with a range in the sheet or with another new range. Only a change gets one.
-- A change only goes without if there's no way to fit all the new ranges of its kind, each inside
-  one pool range. The count behind `NO ROOM` is above 0 just when one of the kinds can't be fitted.
+The new ranges:
+- Only a renumbered network gets a new range. It has the length asked for and no host bits, and is
+  inside a pool range of its own kind, IPv4 or IPv6. Turning its addresses into the text that you
+  see, in the report or the crews' sheet, is only tested.
+- A new range shares no address with any range in the networks' file, or with another new range.
+- A network only finds no room if there's no way to fit all the new ranges of its kind, each inside
+  one pool range. If any network finds no room, the `NO ROOM` count is above 0, and otherwise it's 0.
+  The exact count is only tested.
 - Giving out the ranges changes neither the plan nor its costs.
 
-For the crews' sheet:
+The crews' sheet:
 - After the header, there's one row for each renumbered network, and no other. It has that network's
-  island, branch, name, range and devices.
-- Every row has seven cells. Whatever they hold, the line that's made of them is well-formed CSV,
-  and reads back as those cells, with their control characters replaced.
+  island, branch, name, old range and devices. Its `new_range` cell, and the wording of
+  `clashes_with`, are only tested.
+- Every row is one line of well-formed CSV that reads back as its seven cells, whatever the names
+  hold. Control characters come back as U+FFFD.
 
-As the input is read:
+The checks on the input:
 - A range with no mask, or with the wildcard mask for any length from /1 to /32, is refused,
   whatever Python makes of it. So is `0.0.0.0/255.255.255.255`, though after another address that
-  mask means one host. This covers a mask's usual spelling. That Python refuses others, such as
-  `000.0.0.255`, is only tested.
+  mask means one host. Refusing an unusual spelling, such as `000.0.0.255`, is only tested.
 - A range that's accepted has just the addresses that Python gave. One with a prefix length is
   accepted if Python reads it and finds no host bits.
-- Given a list of zones, the reader never returns a network with a zone outside it. That the list is
-  what `--zones` said, and that just the rows with another zone are refused, is only tested.
-- No two ranges of a pool that's accepted overlap.
-- The check that a prefix holds a number of devices is exact. That each written `new_prefix` goes
-  through it is only tested.
-- The check for costs that are too large fails just when the devices, or the cost of visiting every
+- With `--zones`, no network in the plan has a zone outside the list. Reading that list, and
+  refusing just the rows with another zone, are only tested.
+- A pool is never accepted if two of its ranges overlap.
+- The check that a range is large enough for its devices is exact. That it's made on each written
+  `new_prefix` is only tested. A blank one isn't checked, so its new range may be too small.
+- Costs are found too large to add up just when the number of devices, or the cost of visiting every
   island and renumbering everything, would reach 2^63.
 
 ## What's checked as it runs
