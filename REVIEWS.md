@@ -79,3 +79,41 @@ Each was tried. None breaks a written rule, but each could hurt.
 
 Already settled by the owner, and still so: without `--zones`, `coer` in two rows hides a clash with
 no warning, and `10.0.1.0/255.255.255.255` is read as one host.
+
+## 2027-01-08, a second look, at 6561e8d
+No new bug. The code hasn't changed since the review above, so its three bugs are still open.
+
+### What was tried
+- 400 banks of 30 to 3,000 nested ranges, against a separate exact method. Every total agreed.
+- 216 banks of up to 20,000 networks, with up to 20,000 islands, very uneven costs and sorted rows.
+  None took over 9 s. Where the search stopped early, ten or twenty times as much saved at most 2.3%.
+- 300 plans carried out. With the first trip's new ranges typed in, the rest of the work and its new
+  ranges stayed the same. With all of them, nothing was left to do.
+- 3,000 files with a few characters changed, with no panic. In 500 with blank lines, CR LF and cells
+  of several lines, each refusal and warning gave the right line.
+- Hubs in 5,000 zones, a pool of 6,000 ranges, 16,384 columns, a million empty rows, and 5,000 fixed
+  networks on one range. None took over 9 s or 210 MB.
+- Other line endings, Windows-1252, odd numbers in options and `new_prefix`, and `--search` at both
+  of its limits.
+- Python's environment variables, a stray ipaddress.py, a missing main.foreign, closed streams, a slow
+  reader, a file replaced during a run, and a run that's interrupted or paused for a minute.
+
+### For the owner to decide
+Each was tried. None breaks a written rule, but each could hurt.
+- **A mistyped length hides a clash, even where the row's devices can't fit.** In example/, write the
+  data center as `10.0.0.0/26` for `/16`, still with 400 devices. Ende's clash and the trip to Flores
+  vanish, with "No plan costs less." Such a row is never to be refused, but nothing warns of it either.
+- **Some words for a blank are taken for zones.** `nan`, `0`, `no`, `nil` or `kosong` in two rows hides
+  their clashes with a fixed network in `core`, with no warning, though `null` and `none` are refused.
+  So do `sda` and `idem`, for "as above", and `core-atm`. It's the settled gap that `--zones` closes,
+  but it needs no typo.
+- **A ditto mark as the zone means every zone,** even with `--zones`. A row with `""""`, as a spreadsheet
+  saves the mark, below two `core` rows is renumbered for overlapping a `cctv` network, with no warning.
+- **A file with no networks gets an all-clear.** A header alone gives "No network is to be renumbered.",
+  no warning and exit 0. Nothing says how many networks were read, which would also show a lost row.
+- **One wide range takes the whole pool.** In example/, write Ende as `10.0.0.0/8`, with
+  `--pool 10.64.0.0/12`. All three changes find no room, and nothing says that Ende's row covers the pool.
+- **An IPv6 pool isn't checked for typos.** `--pool ff00::/8`, for `fd00::/8`, gives a branch the
+  multicast range `ff00::/64`, with no warning.
+- **With `--csv`, the fixed clashes can be lost.** If standard error is on a full disk, it exits with 1,
+  and not with 3 for lost output.
