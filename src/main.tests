@@ -790,3 +790,35 @@ test "with --csv, each clash between fixed networks goes to standard error, afte
       == CommandResult { exit_code: 1, stdout, stderr }
   })
 }
+
+const jawa_and_bali = "island,travel_cost\nJawa,500\nBali,900\n"
+
+fn joined_at(file: Str, line: Int) -> CommandResult {
+  refusal("renumber: {file}:{line}: a quote joins this row to the ones below it\n")
+}
+
+test "ditto marks in three columns don't hide a network" with scenarios {
+  networks = """
+    {header.trim()},router,vendor,contact
+    Jawa,Bogor,tellers,10.0.1.0/24,5,no,core,RB750,MikroTik,helpdesk
+    Jawa,Depok,tellers,10.0.2.0/24,5,no,core,",","
+    Bali,Ubud,tellers,10.0.1.0/24,5,no,core,",","
+
+    """
+  with_files(jawa_and_bali, networks, () => {
+    expect run_command(usual) == joined_at("networks.csv", 3)
+  })
+}
+
+test "nor do two stray quotes, where a note has a comma" with scenarios {
+  networks = """
+    {header.trim()},notes
+    Jawa,Jakarta,data center,10.0.0.0/16,400,yes,core,
+    Jawa,Bogor,tellers,10.1.1.0/24,5,no,core,"old router, to replace
+    Bali,Ubud,tellers,10.0.1.0/24,5,no,core,rack 19"
+
+    """
+  with_files(jawa_and_bali, networks, () => {
+    expect run_command(usual) == joined_at("networks.csv", 3)
+  })
+}
