@@ -331,6 +331,94 @@ test "wherever stray quotes fall, every row's network is read or the file is ref
   }
 }
 
+// Types a run of ditto marks into some rows, or a quote that's only closed in a later row's note.
+fn add_stray_quotes(edit rows: List<List<Text>>, separator: Str, edit rng: random.Rng) {
+  first = rng.between(1, rows.size - 2)
+  last = rng.between(first + 1, rows.size - 1)
+  column = rng.below(rows[0].size)
+  if rng.chance(0.5) {
+    end = rng.between(column + 1, rows[0].size)
+    for edit row in rows[first..last + 1] {
+      for at in column..end { row[at] = "\"" }
+    }
+  } else {
+    rows[first][column].insert(0, "\"" + "old{separator} ".repeat(rng.below(3)))
+    rows[last][column].add("{separator} rack".repeat(rng.below(3)) + "\"")
+  }
+}
+
+test "whatever the notes and ditto marks, every network is read or the file is refused" (
+  seed: u32,
+) {
+  var rng = random.new(seed)
+  separator = [",", ";", "\t", "|"][rng.below(4)]
+  ending = if rng.chance(0.5) { "\n" } else { "\r\n" }
+  for _ in 0..50 {
+    ranges = List<Text>.filled_by(rng.between(2, 4), at => "10.0.{at}.0/24")
+    var rows: List<List<Text>> = [header.trim().split(',').map(heading => "{heading}")]
+    for at, range in ranges {
+      rows.push(["Jawa", "Solo", "lan {at}", range, "5", "no", "core"])
+    }
+
+    for _ in 0..rng.below(7) {
+      column = if rng.chance(0.7) { rows[0].size } else { rng.below(rows[0].size) }
+      for edit row in rows { row.insert(column, "note") }
+    }
+
+    for _ in 0..rng.between(1, 2) { add_stray_quotes(edit rows, separator, edit rng) }
+    text = rows.map(row => row.join(separator)).join(ending)
+    found = read_networks(text, two_islands()) catch _ { continue }
+    expect found.networks.map(each => each.range) == ranges.filter(range => text.contains(range))
+  }
+}
+
+// A quoted cell of up to three lines, each with up to `most` separators.
+fn drawn_note(separator: Str, most: Int, edit rng: random.Rng) -> Text {
+  lines = List.filled_by(rng.between(1, 3), _ => "a" + "{separator}7".repeat(rng.below(most + 1)))
+  "\"{lines.join("\n")}\""
+}
+
+fn has_two_whole_lines(row: Str, separator: Str, width: Int) -> Bool {
+  row.lines().count(line => line.count(separator) + 1 >= width) >= 2
+}
+
+// Each file's required headings, and a row for them.
+const island_cells: List<List<Text>> = [["island", "travel_cost"], ["Jawa", "0"]]
+
+const network_cells: List<List<Text>> = [
+  ["island", "branch", "network", "range", "devices", "fixed"],
+  ["Jawa", "Solo", "lan", "10.0.0.0/24", "5", "no"],
+]
+
+fn mistakes_of_file(is_islands: Bool, text: Str) -> List<Text> {
+  if is_islands {
+    mistakes_in(() => { _ = read_islands(text) })
+  } else {
+    network_mistakes(text)
+  }
+}
+
+test "honest notes are refused just if two lines each have as many cells as the header" (
+  seed: u32,
+) {
+  var rng = random.new(seed)
+  separator = [",", ";", "\t", "|"][rng.below(4)]
+  for _ in 0..20 {
+    is_islands = rng.chance(0.5)
+    var rows = if is_islands { copy island_cells } else { copy network_cells }
+    for _ in 0..rng.between(1, 3) {
+      column = rng.below(rows[0].size + 1)
+      rows[0].insert(column, "note")
+      rows[1].insert(column, drawn_note(separator, most: rows[0].size, edit rng))
+    }
+
+    row = rows[1].join(separator)
+    is_refused = has_two_whole_lines(row, separator, rows[0].size)
+    expect mistakes_of_file(is_islands, "{rows[0].join(separator)}\n{row}\n")
+      == if is_refused { ["2: a quote joins this row to the ones below it"] } else { [] }
+  }
+}
+
 test "a cell may still have several lines, and many commas" {
   address = "\"Jl. Slamet Riyadi 1, RT 1, RW 2,\nKauman, Pasar Kliwon, Solo, Jawa Tengah\n57112\""
   text = "{header.trim()},address\nJawa,Solo,\"a,b\",10.0.0.0/8,1,no,\"core,\natm\",{address}\n"
