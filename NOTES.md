@@ -27,6 +27,7 @@
 14. The sheet that `--csv` prints has just the changes that the report would have, each once, with
     the same new ranges.
 15. Each of its rows reads back as seven cells, whatever the names hold.
+16. Stray quotes never make a whole row vanish: its network is read, or the file is refused.
 
 ## Other rules
 - Two masks are valid both as netmasks and as wildcards. `/0.0.0.0` is always refused.
@@ -74,8 +75,6 @@
   semicolon, a tab or a bar finds the most of its required headings.
 - Extra columns and empty rows are ignored. A repeated island, a repeated network in one branch, a
   repeated column that's read, and a row with more or fewer cells than the header are refused.
-- A quoted cell may have several lines. But if two of a row's lines each have a whole row's cells,
-  it's refused, since stray quotes or ditto marks have probably joined them.
 - Mistakes in the islands' file are reported before the networks' file is read.
 - A number in a file can be at most 2^56, and renumbering everything must cost less than 2^63.
 - The same files and options always give the same plan. If the search stops early, a larger

@@ -41,6 +41,11 @@ each network:
 | `zones` | Optional words, such as `core atm`. Networks that share a zone must communicate, and one with no zone must communicate with all. Words such as `all`, `n/a` and `core/atm` are refused. A zone with only one network gets a warning, since it may be a typo. So does a file without this column, since it may be misnamed |
 | `new_prefix` | Optional, and only read with `--pool`. The new range's length, such as `26` or `/26`, where blank means the old length. One that's written must be from 1 to 32, or to 128 for IPv6, and must hold the row's devices, even if the row stays. IPv4 loses two addresses, except in a /31 or /32 |
 
+A quoted cell may have several lines. But stray quotes or ditto marks join rows in just the same way,
+so in both files a row is refused if two of its lines each have at least as many cells as the header,
+counting every separator on the line, quoted or not. An honest note with that many commas is refused
+too, so put such a note on one line.
+
 A misspelled zone hides clashes, so list your zones, as in `--zones "core atm cctv"`. Each row with
 any other zone is then refused. Without that option, a typo such as `coer` in two or more rows is
 taken for a zone, with no warning.

@@ -115,17 +115,17 @@ fn next_filled_row(edit reader: csv.Reader) -> Bool {
 }
 
 // Two stray quotes, such as ditto marks, make one valid cell of all the rows between them. Unlike
-// with a cell that's meant to have several lines, each line is then as wide as a whole row.
+// with a cell that's meant to have several lines, each line is then at least as wide as a whole
+// row.
 fn refuse_joined_rows(widths: [Size], whole_row: Size) {
-  if widths.count(width => width == whole_row) > 1 {
+  if widths.count(width => width >= whole_row) > 1 {
     fail BadRow { message: "a quote joins this row to the ones below it" }
   }
 }
 
-// How many cells each of the row's lines would have, if no quote held those lines together.
+// How many cells each of the row's lines has, counting every separator, quoted or not.
 fn line_widths(cells: [Text], separator: csv.Separator) -> List<Size> {
-  outline = cells.map(cell => if cell.has('\n') { cell } else { "" }).join("{Char(separator)}")
-  outline.split('\n').map(line => line.split(separator).list().size)
+  cells.join("{Char(separator)}").split('\n').map(line => line.split(separator).list().size)
 }
 
 fn check_header(headings: [Text], required: [Str], optional: [Str]) {
