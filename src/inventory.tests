@@ -331,6 +331,25 @@ test "wherever stray quotes fall, every row's network is read or the file is ref
   }
 }
 
+test "a row that stops short at a stray quote doesn't take in the whole row below it" {
+  text = """
+    {header.trim()},notes,contact
+    Jawa,Solo,a,10.1.1.0/24,5,no,core,"old router
+    Flores,Ende,a,10.1.1.0/24,5,no,core,rack 19",Budi
+    """
+  expect network_mistakes(text) == ["2: a quote joins this row to the ones below it"]
+}
+
+test "nor does a header that its stray quote has made wider than every row" {
+  text = """
+    {header.trim()},"notes, if any
+    Jawa,Solo,a,10.0.1.0/24,5,no,core",
+    Jawa,Solo,b,10.0.2.0/24,5,no,core,"old
+    Flores,Ende,a,10.0.2.0/24,5,no,core",
+    """
+  expect network_mistakes(text) == ["1: a quote joins this row to the ones below it"]
+}
+
 // Types a run of ditto marks into some rows, or a quote that's only closed in a later row's note.
 fn add_stray_quotes(edit rows: List<List<Text>>, separator: Str, edit rng: random.Rng) {
   first = rng.between(1, rows.size - 2)
