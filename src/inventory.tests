@@ -391,6 +391,29 @@ test "whatever the notes and ditto marks, every network is read or the file is r
   }
 }
 
+test "wherever a quote opens and closes, a whole row inside it gets the file refused" (seed: u32) {
+  var rng = random.new(seed)
+  separator = [",", ";", "\t", "|"][rng.below(4)]
+  ending = if rng.chance(0.5) { "\n" } else { "\r\n" }
+  for range in ["10.0.0.0/24", " 10.0.1.0/255.255.255.0", "fd00::/64", "10.0.1.1/24"] {
+    var rows = copy network_cells
+    rows.push(["Flores", "Ende", "lan", range, "5", if rng.chance(0.5) { "no" } else { "Yes " }])
+    notes = rng.between(1, 4)
+    for note in 0..notes {
+      column = rng.below(rows[0].size + 1)
+      for edit row in rows { row.insert(column, "note {note}") }
+    }
+
+    // The header or Solo's row takes in Ende's. What's left of it on each side may be of any width.
+    column = rows[0].find("note {rng.below(notes)}") else panic("each note has a heading")
+    taken_in = rows.remove(2).join(separator)
+    line = rng.between(1, 2)
+    rows[line - 1][column] = "\"old{ending}{taken_in}{ending}rack 19\""
+    expect network_mistakes(rows.map(row => row.join(separator)).join(ending))
+      == ["{line}: a quote joins this row to the ones below it"]
+  }
+}
+
 // A quoted cell of up to three lines, each with up to `most` separators.
 fn drawn_note(separator: Str, most: Int, edit rng: random.Rng) -> Text {
   lines = List.filled_by(rng.between(1, 3), _ => "a" + "{separator}7".repeat(rng.below(most + 1)))
