@@ -1,6 +1,14 @@
 # Notes
 
 ## Open questions
+- May the networks' file keep a second check for stray quotes? The one simple rule, of two lines with
+  as many cells as the header, doesn't keep rule 16 alone. In a file of nine columns it passes these
+  lines, of eight cells and nine, and Ubud vanishes:
+
+      Jawa,Bogor,tellers,10.0.1.0/24,5,no,core,"old router
+      Bali,Ubud,tellers,10.0.1.0/24,5,no,core,rack 19",Budi
+
+  For now rule 16 wins, and such a file is refused too, as README.md says.
 - With `--csv`, where should clashes between fixed networks go? The sheet may hold nothing else, but
   rule 3 says that we're told of each. For now the report's `UNRESOLVED` lines go to standard error.
 - Should the sheet guard a name that starts with `=`, `+`, `-` or `@`, which a spreadsheet may run as

@@ -44,7 +44,8 @@ each network:
 A quoted cell may have several lines. But stray quotes or ditto marks join rows in just the same way,
 so in both files a row is refused if two of its lines each have at least as many cells as the header,
 counting every separator on the line, quoted or not. An honest note with that many commas is refused
-too, so put such a note on one line.
+too, so put such a note on one line. In the networks' file, one line that wide is enough if it reads
+as another network, with a range and a `yes` or `no`. No line of the header may read as one at all.
 
 A misspelled zone hides clashes, so list your zones, as in `--zones "core atm cctv"`. Each row with
 any other zone is then refused. Without that option, a typo such as `coer` in two or more rows is

@@ -81,6 +81,9 @@ fn is_wildcard(range: Str, mask: Str) -> Bool {
   (mask.has('.') and not is_netmask) or range == "0.0.0.0/255.255.255.255"
 }
 
+// Whether it's an address and a mask, even ones that read_range would refuse.
+pub fn is_written_as_range(text: Str) -> Bool { text.has('/') and IpParser.parse(text) is not none }
+
 // Spells a block as if it had been read.
 pub fn spell(block: Span, prefix: Prefix) -> Text {
   IpParser.spell(block.first, prefix.length, is_ipv4: prefix.family is :ipv4)

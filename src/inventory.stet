@@ -2,7 +2,7 @@
 import ./address_range
 import ./bank { Island, Network }
 import ./prefixes { Family, Prefix, Request }
-import ./sheet { BadRow, Row }
+import ./sheet { BadRow, Line, Mistake, Mistakes, Row }
 import ./spelling
 import ./zone_names
 
@@ -51,13 +51,14 @@ pub fn read_networks(
   var requests = List<Request>()
   required = ["island", "branch", "network", "range", "devices", "fixed"]
   optional: List<Str> = if reads_new_prefix { ["zones", "new_prefix"] } else { ["zones"] }
-  headings = sheet.each_row(text, required, optional, row => {
+  header = sheet.each_row(text, required, optional, row => {
     // A network's zones are positions in this map, which only ever gets listed names.
     invariant are_listed(zone_positions, listed_zones)
     invariant every network in networks {
       every zone in network.zones { 0 <= zone < zone_positions.size }
     }
 
+    if row.whole_lines_without("range").any(reads_as_network) { fail sheet.joined_rows }
     island = island_positions.get(spelling.key(row.name("island")))
       else fail row.bad_cell("island", "isn't in the list of islands")
     branch = row.name("branch")
@@ -97,8 +98,20 @@ pub fn read_networks(
     requests.push(Request { prefix, has_new_prefix })
   })
 
-  has_zones_column = headings.has("zones")
+  if header.lines.any(reads_as_network) {
+    fail Mistakes { all: [Mistake { line: header.line, message: sheet.joined_rows.message }] }
+  }
+
+  has_zones_column = header.headings.has("zones")
   Inventory { networks, requests, zones: zone_positions.keys(), has_zones_column, public_ranges }
+}
+
+// Counting cells misses a row that quotes have joined to a shorter one, but its range and its yes
+// or no give it away. A lost island needs no such check, since its networks are then refused.
+fn reads_as_network(line: Line) -> Bool {
+  cells = line.cells.map(cell => spelling.key(cell))
+  cells.any(cell => cell is "yes" | "no")
+    and cells.any(cell => address_range.is_written_as_range(cell))
 }
 
 fn read_new_prefix(row: Row, family: Family, devices: Size) -> Prefix {

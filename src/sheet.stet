@@ -9,20 +9,42 @@ pub data Mistakes { all: List<Mistake> }
 // What's wrong with one row.
 pub data BadRow { message: Text }
 
-pub type Row { pub readonly line: Size, cells: Map<Text, Text> }
+pub const joined_rows = BadRow { message: "a quote joins this row to the ones below it" }
 
-fn Row.new(line: Size, headings: [Text], values: [Text]) -> Row {
-  if values.size != headings.size {
+pub type Row {
+  pub readonly line: Size,
+  columns: Map<Text, Size>,  // Each heading's position among the cells.
+  cells: List<Text>,
+  pub readonly lines: List<Line>,
+}
+
+// One line of a row, cut at every separator, quoted or not.
+pub data Line { cells: List<Text> }
+
+fn Row.new(reader: csv.Reader, headings: [Text], separator: csv.Separator) -> Row {
+  lines = lines_of(reader.row, separator)
+  refuse_joined_rows(lines, whole_row: headings.size)
+  if reader.row.size != headings.size {
     fail BadRow { message: "a row has a different number of cells than the header" }
   }
 
-  var cells = Map<Text, Text>()
-  for at, heading in headings { cells[heading] = values[at] }
-  Row { line, cells }
+  var columns = Map<Text, Size>()
+  for at, heading in headings { columns[heading] = at }
+  Row { line: reader.line, columns, cells: reader.row, lines }
 }
 
 // The cell without the spaces around it, or "" if the file doesn't have that column.
-pub fn Row.cell(self, column: Str) -> Str { unicode.trim(@cells.get(column) else "") }
+pub fn Row.cell(self, column: Str) -> Str {
+  at = @columns.get(column) else return ""
+  unicode.trim(@cells[at])
+}
+
+// The lines that are as wide as a whole row, but for the one with this required column's cell.
+pub fn Row.whole_lines_without(self, column: Str) -> List<Line> {
+  at = @columns.get(column) else panic("the column is required")
+  own = @cells[..at].sum(cell => cell.count("\n"))
+  (@lines[..own] + @lines[own + 1..]).filter(line => line.cells.size >= @cells.size)
+}
 
 pub fn Row.name(self, column: Str) -> Text {
   if spelling.is_blank(@cell(column)) { fail BadRow { message: "{column} is blank" } }
@@ -52,43 +74,60 @@ pub fn Row.bad_cell(self, column: Str, complaint: Str) -> BadRow {
   BadRow { message: "{column} \"{@cell(column)}\" {complaint}" }
 }
 
+// `headings` holds spelling keys.
+pub data Header { line: Size, headings: List<Text>, lines: List<Line> }
+
 // Passes each row to `read`. It carries on past a bad row, so that one run shows them all.
-// Returns the spelling keys of the file's headings.
 pub fn each_row(
   text: Str,
   required: [Str],
   optional: [Str],
   read: fn(Row) fails BadRow,
-) -> ignorable List<Text> {
+) -> ignorable Header {
   separator = find_separator(text, required)
-  var headings = List<Text>(), mistakes = List<Mistake>()
-  {
-    // A named_reader would stop at a short empty row, or at two extra columns with one heading.
-    var reader = csv.reader(text, separator)
-    headings = read_headings(edit reader)
-    {
-      // If the header has taken in rows, its first line has the required headings and one more.
-      widths = line_widths(reader.row, separator)
-      refuse_joined_rows(widths, whole_row: max(widths[0], required.size + 1))
-      check_header(headings, required, optional)
-    } catch bad {
-      fail Mistakes { all: [Mistake { line: reader.line, message: bad.message }] }
+
+  // A named_reader would stop at a short empty row, or at two extra columns with one heading.
+  var reader = csv.reader(text, separator), mistakes = List<Mistake>()
+  header = read_header(edit reader, separator, required, optional) catch e {
+    mistake = match e {
+      BadRow(bad) => Mistake { line: reader.line, message: bad.message }
+      csv.ParseError(error) => bad_csv(error)
     }
 
+    fail Mistakes { all: [mistake] }
+  }
+
+  {
     while next_filled_row(edit reader) {
-      {
-        refuse_joined_rows(line_widths(reader.row, separator), whole_row: headings.size)
-        read(Row(reader.line, headings, reader.row))
-      } catch bad {
+      read(Row(reader, header.headings, separator)) catch bad {
         mistakes.push(Mistake { line: reader.line, message: bad.message })
       }
     }
-  } catch csv.ParseError(e) {
-    mistakes.push(Mistake { line: e.line, message: "{e.kind.message()}" })
+  } catch csv.ParseError(error) {
+    mistakes.push(bad_csv(error))
   }
 
   if not mistakes.is_empty() { fail Mistakes { all: mistakes } }
-  headings
+  header
+}
+
+fn bad_csv(error: csv.ParseError) -> Mistake {
+  Mistake { line: error.line, message: "{error.kind.message()}" }
+}
+
+fn read_header(
+  edit reader: csv.Reader,
+  separator: csv.Separator,
+  required: [Str],
+  optional: [Str],
+) -> Header {
+  headings = read_headings(edit reader)
+
+  // If the header has taken in rows, its first line has the required headings and one more.
+  lines = lines_of(reader.row, separator)
+  refuse_joined_rows(lines, whole_row: max(lines[0].cells.size, required.size + 1))
+  check_header(headings, required, optional)
+  Header { line: reader.line, headings, lines }
 }
 
 const separators: List<csv.Separator> = [',', ';', '\t', '|']
@@ -117,15 +156,13 @@ fn next_filled_row(edit reader: csv.Reader) -> Bool {
 // Two stray quotes, such as ditto marks, make one valid cell of all the rows between them. Unlike
 // with a cell that's meant to have several lines, each line is then at least as wide as a whole
 // row.
-fn refuse_joined_rows(widths: [Size], whole_row: Size) {
-  if widths.count(width => width >= whole_row) > 1 {
-    fail BadRow { message: "a quote joins this row to the ones below it" }
-  }
+fn refuse_joined_rows(lines: [Line], whole_row: Size) {
+  if lines.count(line => line.cells.size >= whole_row) > 1 { fail joined_rows }
 }
 
-// How many cells each of the row's lines has, counting every separator, quoted or not.
-fn line_widths(cells: [Text], separator: csv.Separator) -> List<Size> {
-  cells.join("{Char(separator)}").split('\n').map(line => line.split(separator).list().size)
+fn lines_of(cells: [Text], separator: csv.Separator) -> List<Line> {
+  text = cells.join("{Char(separator)}")
+  text.split('\n').map(line => Line { cells: line.split(separator).map(cell => "{cell}") })
 }
 
 fn check_header(headings: [Text], required: [Str], optional: [Str]) {
