@@ -822,3 +822,49 @@ test "nor do two stray quotes, where a note has a comma" with scenarios {
     expect run_command(usual) == joined_at("networks.csv", 3)
   })
 }
+
+const bogor_changes = """
+  Jawa: one trip at Rp 500, 5 devices at Rp 500
+    Renumber Bogor / tellers (10.0.1.0/24), 5 devices
+      clashes with Ubud / tellers (10.0.1.0/24) on Bali, which stays
+
+  Travel: Rp 500 for 1 trip
+  Effort: Rp 500 for 5 devices in 1 network
+  Total:  Rp 1,000
+  No plan costs less.
+
+  """
+
+test "the middle heading of the islands' file may have two lines" with scenarios {
+  islands_file = """
+    island,travel_cost,"ferry
+    port",province,notes
+    Jawa,500,a,b,c
+    Bali,900,a,b,c
+
+    """
+  networks = """
+    {header.trim()},address
+    Jawa,Bogor,tellers,10.0.1.0/24,5,no,core,"Jl. Pajajaran 1, RT 1, RW 2,
+    Bogor, Jawa Barat"
+    Bali,Ubud,tellers,10.0.1.0/24,5,no,core,
+
+    """
+  with_files(islands_file, networks, () => {
+    expect run_command(usual) == CommandResult { stdout: bogor_changes }
+  })
+}
+
+const header_of_fifteen =
+  "{header.trim()},\"router\nmodel\",vendor,serial,rack,link,speed,city,notes\n"
+
+test "so may the eighth of a networks' file's fifteen" with scenarios {
+  rows = """
+    Jawa,Bogor,tellers,10.0.1.0/24,5,no,core,RB750,,,,,,,
+    Bali,Ubud,tellers,10.0.1.0/24,5,no,core,RB750,,,,,,,
+
+    """
+  with_files(jawa_and_bali, header_of_fifteen + rows, () => {
+    expect run_command(usual) == CommandResult { stdout: bogor_changes }
+  })
+}
