@@ -461,6 +461,55 @@ test "honest notes are refused just if two lines each have as many cells as the 
   }
 }
 
+test "and so are honest headings, whichever columns have them" (seed: u32) {
+  var rng = random.new(seed)
+  separator = [",", ";", "\t", "|"][rng.below(4)]
+  for _ in 0..20 {
+    is_islands = rng.chance(0.5)
+    var rows = if is_islands { copy island_cells } else { copy network_cells }
+    for _ in 0..rng.between(1, 9) {
+      column = if rng.chance(0.7) { rows[0].size } else { rng.below(rows[0].size) }
+      heading: Text = if rng.chance(0.3) {
+        drawn_note(separator, most: 3, edit rng)
+      } else {
+        "2026"
+      }
+
+      rows[0].insert(column, heading)
+      rows[1].insert(column, "x")
+    }
+
+    headings = rows[0].join(separator)
+    is_refused = has_two_whole_lines(headings, separator, rows[0].size)
+    expect mistakes_of_file(is_islands, "{headings}\n{rows[1].join(separator)}\n")
+      == if is_refused { ["1: a quote joins this row to the ones below it"] } else { [] }
+  }
+}
+
+test "a heading of two lines may have such a cell in every row below it" {
+  text = "island,travel_cost,\"ferry\nport\",province,notes\nJawa,0,\"Merak\nBanten\",b,c\n"
+  expect read_islands(text) == two_islands()[..1]
+}
+
+test "a header that has taken in rows is refused, wherever its quote closes" {
+  is_islands = each(true, false)
+  var rows = if is_islands { copy island_cells } else { copy network_cells }
+  rows.grow_by(each(0..3), rows[1])
+  for edit row in rows { row += ["ferry", "notes"] }
+
+  width = rows[0].size
+  rows[0][width - each(1, 2)].insert(0, each("\"", "\"bus, "))
+  rows[each(1..rows.size)][each(0..width)].add("\"")
+  expect mistakes_of_file(is_islands, rows.map(row => row.join(",")).join(each("\n", "\r\n")))
+    == ["1: a quote joins this row to the ones below it"]
+}
+
+test "even if more stray quotes make the rows below as wide as it is" {
+  text = "island,travel_cost,\"note\nJawa\",0,a\nBali,900,\"b\nFlores\",9000,c\n"
+  expect mistakes_of_file(is_islands: true, text)
+    == ["1: a quote joins this row to the ones below it"]
+}
+
 test "a cell may still have several lines, and many commas" {
   address = "\"Jl. Slamet Riyadi 1, RT 1, RW 2,\nKauman, Pasar Kliwon, Solo, Jawa Tengah\n57112\""
   text = "{header.trim()},address\nJawa,Solo,\"a,b\",10.0.0.0/8,1,no,\"core,\natm\",{address}\n"
