@@ -83,6 +83,9 @@
   semicolon, a tab or a bar finds the most of its required headings.
 - Extra columns and empty rows are ignored. A repeated island, a repeated network in one branch, a
   repeated column that's read, and a row with more or fewer cells than the header are refused.
+- The header is refused for joined lines as any row is. It's also refused if no row below has all of
+  its cells on one line, while its own first line and a later one with a plain number each have more
+  cells than there are required headings.
 - Mistakes in the islands' file are reported before the networks' file is read.
 - A number in a file can be at most 2^56, and renumbering everything must cost less than 2^63.
 - The same files and options always give the same plan. If the search stops early, a larger

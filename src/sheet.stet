@@ -54,12 +54,16 @@ pub fn Row.name(self, column: Str) -> Text {
 // Separators are refused, since 1.500 is a fraction in English and over a thousand in Indonesian.
 pub fn Row.number(self, column: Str) -> Size {
   digits = @cell(column)
-  if digits.is_empty() or not digits.bytes.all(byte => byte.is_digit()) {
+  if not is_plain_digits(digits) {
     fail @bad_cell(column, "isn't a whole number in plain digits")
   }
 
   if digits.to_int() is some(number) and Size.of(number) is some(size) { return size }
   fail @bad_cell(column, "is too large")
+}
+
+fn is_plain_digits(text: Str) -> Bool {
+  not text.is_empty() and text.bytes.all(byte => byte.is_digit())
 }
 
 pub fn Row.yes_or_no(self, column: Str) -> Bool {
@@ -122,12 +126,34 @@ fn read_header(
   optional: [Str],
 ) -> Header {
   headings = read_headings(edit reader)
-
-  // If the header has taken in rows, its first line has the required headings and one more.
   lines = lines_of(reader.row, separator)
-  refuse_joined_rows(lines, whole_row: max(lines[0].cells.size, required.size + 1))
+  refuse_joined_rows(lines, whole_row: max(headings.size, required.size))
+
+  // A stray quote that's closed in an earlier column makes the header wider than any whole row.
+  if seems_to_hold_a_row(lines, required.size)
+      and not has_one_line_row(copy reader, headings.size) {
+    fail joined_rows
+  }
+
   check_header(headings, required, optional)
   Header { line: reader.line, headings, lines }
+}
+
+// The first line has room for the required headings and a stray quote. So has a later one, and like
+// every row it has a number.
+fn seems_to_hold_a_row(header: [Line], required: Size) -> Bool {
+  header[0].cells.size > required and header[1..].any(line => {
+    line.cells.size > required and line.cells.any(cell => is_plain_digits(unicode.trim(cell)))
+  })
+}
+
+// Whether a row that's still to be read has this many cells, all on one line.
+fn has_one_line_row(take reader: csv.Reader, width: Size) -> Bool {
+  while (next_filled_row(edit reader) catch csv.ParseError(_) { false }) {
+    if reader.row.size == width and not reader.row.any(cell => cell.has('\n')) { return true }
+  }
+
+  false
 }
 
 const separators: List<csv.Separator> = [',', ';', '\t', '|']
