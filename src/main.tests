@@ -868,3 +868,28 @@ test "so may the eighth of a networks' file's fifteen" with scenarios {
     expect run_command(usual) == CommandResult { stdout: bogor_changes }
   })
 }
+
+test "a range that's too small for its devices is accepted, with a warning" with scenarios {
+  rows =
+    "Jawa,Jakarta,data center,10.0.0.0/26,400,yes,core\nBali,Ubud,tellers,10.0.4.0/24,9,no,core"
+  stderr = "renumber: warning: networks.csv:2: 10.0.0.0/26 is too small for 400 devices\n"
+  with_files(jawa_and_bali, "{header}{rows}\n", () => {
+    expect run_command(usual) == CommandResult { stdout: nothing_to_do, stderr }
+  })
+}
+
+test "one device too many gets that warning, with a pool and --csv too" with scenarios {
+  networks = """
+    {header.trim()},new prefix
+    Bali,Ubud,tellers,10.0.1.0/24,254,yes,core,
+    Jawa,Bogor,tellers,10.0.1.0/255.255.255.0,255,no,core,23
+
+    """
+  stdout = crew_sheet(
+    "Jawa,Bogor,tellers,10.0.1.0/24,255,10.64.0.0/24,Ubud / tellers (10.0.1.0/24) on Bali"
+  )
+  stderr = "renumber: warning: networks.csv:3: 10.0.1.0/24 is too small for 255 devices\n"
+  with_files(jawa_and_bali, networks, () => {
+    expect run_command("{usual} --pool 10.64.0.0/12 --csv") == CommandResult { stdout, stderr }
+  })
+}
