@@ -1,4 +1,5 @@
 // These tests run the real main, and the real ipaddress, on a simulated machine.
+import random
 import server/scenarios { CommandResult, run_command }
 
 const islands = "island,travel_cost\nJawa,500\nFlores,9000\nAmbon,12000\n"
@@ -891,5 +892,47 @@ test "one device too many gets that warning, with a pool and --csv too" with sce
   stderr = "renumber: warning: networks.csv:3: 10.0.1.0/24 is too small for 255 devices\n"
   with_files(jawa_and_bali, networks, () => {
     expect run_command("{usual} --pool 10.64.0.0/12 --csv") == CommandResult { stdout, stderr }
+  })
+}
+
+// Each range as it's written and as it's printed, and the most devices that it holds.
+const rooms: List<(Text, Text, Int)> = [
+  ("10.0.0.0/16", "10.0.0.0/16", 65_534),
+  ("10.0.0.0/255.255.255.0", "10.0.0.0/24", 254),
+  ("11.0.0.0/26", "11.0.0.0/26", 62),
+  ("10.0.0.0/30", "10.0.0.0/30", 2),
+  ("10.0.0.0/31", "10.0.0.0/31", 2),
+  ("11.0.0.1/255.255.255.255", "11.0.0.1/32", 1),
+  ("FD00:0::/120", "fd00::/120", 256),
+  ("fd00::/128", "fd00::/128", 1),
+  ("fd00::/96", "fd00::/96", 4_294_967_296),
+]
+
+test "just the rows that can't hold their devices are warned of, in order, whatever the options" (
+  seed: u32,
+) with scenarios {
+  var rng = random.new(seed), rows = "", not_private = "", too_small = ""
+  for line in 2..rng.between(3, 9) {
+    (written, printed, room) = rooms[rng.below(rooms.size)]
+    devices = room + rng.between(-1, 2)
+    fixed = if rng.chance(0.5) { "yes" } else { "no" }
+    zone = if line == 2 { "lone" } else { "" }
+    new_prefix = if rng.chance(0.5) { "8" } else { "" }
+    rows.add("Jawa,Solo,lan {line},{written},{devices},{fixed},{zone},{new_prefix}\n")
+
+    start = "renumber: warning: networks.csv:{line}: {printed}"
+    if printed.starts_with("11.") { not_private.add("{start} isn't a private range\n") }
+    if devices > room {
+      too_small.add("{start} is too small for {devices.with_commas()} devices\n")
+    }
+  }
+
+  options =
+    ["--csv", "--pool 11.0.0.0/8", "--zones lone", "--search 0"].filter(_ => rng.chance(0.5))
+  with_new_prefixes(rows, () => {
+    stderr = run_command("{at_ten} {options.join(" ")}").stderr
+    (before, after) = stderr.cut_text("renumber: warning: only one network is in the zone")
+    expect before == not_private + too_small
+    expect after is some(rest) and not rest.contains("is too small")
   })
 }
