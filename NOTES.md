@@ -36,12 +36,16 @@
     the same new ranges.
 15. Each of its rows reads back as seven cells, whatever the names hold.
 16. Stray quotes never make a whole row vanish: its network is read, or the file is refused.
+17. In a file that's accepted, we're warned of every row whose range can't hold its devices, and no
+    other row gets that warning.
 
 ## Other rules
 - Two masks are valid both as netmasks and as wildcards. `/0.0.0.0` is always refused.
   `/255.255.255.255` is read as one host, except after `0.0.0.0`, where it's refused.
 - A range that isn't private clashes like any other. Its warning gives it with a prefix length, as
   the report does. One that's written as IPv6 gets no warning, even in `::ffff:0:0/96`.
+- The warnings of ranges that are too small come in the file's order, straight after those of rows
+  that aren't private. They spell the range and the number as the report does.
 - An IPv4 range overlaps its IPv4-mapped form in `::ffff:0:0/96`. An IPv6 scope, such as `%eth0`,
   doesn't keep two ranges apart.
 - Zones are separated by any kind of space or line break, a comma, a semicolon or a bar. A cell

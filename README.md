@@ -36,7 +36,7 @@ each network:
 |-|-|
 | `island`, `branch`, `network` | Where it is, and its name |
 | `range` | IPv4 or IPv6, as in `10.1.0.0/24` or `10.1.0.0/255.255.255.0`. A wildcard mask such as `/0.0.0.255`, a missing mask and host bits are refused. IPv4 that isn't wholly inside 10.0.0.0/8, 172.16.0.0/12, 192.168.0.0/16 or 100.64.0.0/10 gets a warning, since it may be a typo |
-| `devices` | How many devices would need a new address |
+| `devices` | How many devices would need a new address. Any row whose range can't hold them gets a warning, since its length may be a typo. The room is counted as for `new_prefix` |
 | `fixed` | `yes` if it can't be renumbered, or else `no` |
 | `zones` | Optional words, such as `core atm`. Networks that share a zone must communicate, and one with no zone must communicate with all. Words such as `all`, `n/a` and `core/atm` are refused. A zone with only one network gets a warning, since it may be a typo. So does a file without this column, since it may be misnamed |
 | `new_prefix` | Optional, and only read with `--pool`. The new range's length, such as `26` or `/26`, where blank means the old length. One that's written must be from 1 to 32, or to 128 for IPv6, and must hold the row's devices, even if the row stays. IPv4 loses two addresses, except in a /31 or /32 |
@@ -176,8 +176,9 @@ The checks on the input:
 - With `--zones`, no network in the plan has a zone outside the list. Reading that list, and
   refusing just the rows with another zone, are only tested.
 - A pool is never accepted if two of its ranges overlap.
-- The check that a range is large enough for its devices is exact. That it's made on each written
-  `new_prefix` is only tested. A blank one isn't checked, so its new range may be too small.
+- The check that a range is large enough for its devices is exact. That it's made on each row's
+  range and each written `new_prefix` is only tested. With a blank one, a range that's too small
+  only gets its warning, and its new range is too small as well.
 - Costs are found too large to add up just when the number of devices, or the cost of visiting every
   island and renumbering everything, would reach 2^63.
 
@@ -191,7 +192,8 @@ is given two new ranges.
 - Reading the files, including the zones, which networks are fixed and which names are the same. A
   slip there could hide a clash from all of the proofs, or count one island as two.
 - That Python gives a range's true addresses, and that every netmask from /1 to /32 is accepted.
-- The warnings of a range that isn't private, a missing `zones` column and a zone with one network.
+- The warnings of a range that isn't private or is too small for its devices, a missing `zones`
+  column and a zone with one network.
 - Reading `--pool` and `new_prefix`, and their warnings.
 - Which of the free blocks each change gets, and how it's spelled and printed. Small pools are
   compared with a plain model, and a script checks 10,000 printed changes against another.

@@ -23,10 +23,14 @@ pub data Inventory {
   zones: List<Text>,        // Each zone's name, at the position by which the networks refer to it.
   has_zones_column: Bool,
   public_ranges: List<PublicRange>,
+  small_ranges: List<SmallRange>,
 }
 
 // A mistyped address would likely be one, and would hide clashes.
 pub data PublicRange { line: Size, text: Text }
+
+// A range that can't hold its row's devices. A mistyped length may be one, and would hide clashes.
+pub data SmallRange { line: Size, text: Text, devices: Size }
 
 // With `listed_zones`, which holds spelling keys, a row that has any other zone is refused.
 pub fn read_networks(
@@ -48,7 +52,7 @@ pub fn read_networks(
 
   var networks = List<Network>(), zone_positions = Map<Text, Int>()
   var lines = Map<(Size, Text, Text), Size>(), public_ranges = List<PublicRange>()
-  var requests = List<Request>()
+  var requests = List<Request>(), small_ranges = List<SmallRange>()
   required = ["island", "branch", "network", "range", "devices", "fixed"]
   optional: List<Str> = if reads_new_prefix { ["zones", "new_prefix"] } else { ["zones"] }
   header = sheet.each_row(text, required, optional, row => {
@@ -77,6 +81,10 @@ pub fn read_networks(
     }
 
     devices = row.number("devices")
+    if not range.prefix.can_hold(devices) {
+      small_ranges.push(SmallRange { line: row.line, text: range.text, devices })
+    }
+
     networks.push(Network {
       branch,
       name,
@@ -103,7 +111,14 @@ pub fn read_networks(
   }
 
   has_zones_column = header.headings.has("zones")
-  Inventory { networks, requests, zones: zone_positions.keys(), has_zones_column, public_ranges }
+  Inventory {
+    networks,
+    requests,
+    zones: zone_positions.keys(),
+    has_zones_column,
+    public_ranges,
+    small_ranges,
+  }
 }
 
 // Counting cells misses a row that quotes have joined to a shorter one, but its range and its yes

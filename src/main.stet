@@ -95,6 +95,10 @@ fn warn_of_slips(file: cli.File, found: Inventory) {
     warn("{file}:{range.line}: {range.text} isn't a private range")
   }
 
+  for range in found.small_ranges {
+    warn("{file}:{range.line}: {range.text} is too small for {range.devices.with_noun("device")}")
+  }
+
   for zone in found.lone_zones() { warn("only one network is in the zone \"{zone}\"") }
 }
 

@@ -749,8 +749,7 @@ test "bad input doesn't even get the header" with scenarios {
   })
 }
 
-test "ranges are spelled as in the report, and a blank new_prefix is never too small"
-    with scenarios {
+test "ranges are spelled as in the report, and a blank new_prefix is never refused" with scenarios {
   rows = """
     Bali,Ubud,tellers,fd00:1::/64,4,no,,
     Jawa,Bogor,tellers,FD00:0001:0:0::/64,5,no,,
@@ -761,9 +760,10 @@ test "ranges are spelled as in the report, and a blank new_prefix is never too s
     Jawa,Bogor,tellers,fd00:1::/64,5,fd00:2::/64,Ubud / tellers (fd00:1::/64) on Bali
     Jawa,Solo,atm,10.1.0.0/29,40,10.64.0.0/29,Kuta / atm (10.1.0.0/24) on Bali
     """
+  stderr = "renumber: warning: networks.csv:5: 10.1.0.0/29 is too small for 40 devices\n"
   with_new_prefixes(rows, () => {
     expect run_command("{at_ten} --csv --pool '10.64.0.0/16 fd00:2::/48'")
-      == CommandResult { stdout: crew_sheet(changes) }
+      == CommandResult { stdout: crew_sheet(changes), stderr }
   })
 }
 

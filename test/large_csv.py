@@ -47,8 +47,20 @@ def rows_copied_from(report):
     ]
 
 
+def expected_warnings():
+    """Every range is a /24, and a row starts on the line after the one where the last row ended."""
+    with open("networks.csv", encoding="utf-8", newline="") as file:
+        reader, line = csv.DictReader(file), 2
+        for row in reader:
+            if (devices := int(row["devices"])) > 254:
+                yield f"renumber: warning: networks.csv:{line}: {row['range']} is too small for {devices:,} devices\n"
+            line = reader.line_num + 1
+
+
 def check(*options):
     report_code, report, warnings = run(*options)
+    assert warnings == "".join(expected_warnings()) != ""
+
     code, sheet, errors = run("--csv", *options)
     rows = [HEADER] + rows_copied_from(report)
     assert len(rows) > NETWORKS // 2 and code == report_code == 1
