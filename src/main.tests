@@ -936,3 +936,21 @@ test "just the rows that can't hold their devices are warned of, in order, whate
     expect after is some(rest) and not rest.contains("is too small")
   })
 }
+
+test "a file with no networks is refused, even if empty rows follow its header" with scenarios {
+  with_files(jawa_and_bali, each(header, header_of_fifteen) + each("", ",,,,,,\n\n"), () => {
+    for options in ["", "--csv", "--pool 11.0.0.0/8"] {
+      expect run_command("{usual} {options}") == refusal("renumber: networks.csv has no networks\n")
+    }
+  })
+}
+
+test "if it has other mistakes, it gets just those" with scenarios {
+  (networks, mistake) = each(
+    ("island,branch,network,range,devices\n", "1: the header lacks fixed"),
+    ("island,branch,network,range,devices,fixed\nJawa,,,,,\n", "2: branch is blank"),
+  )
+  with_files(jawa_and_bali, networks, () => {
+    expect run_command(usual) == refusal("renumber: networks.csv:{mistake}\n")
+  })
+}
