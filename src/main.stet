@@ -13,6 +13,9 @@ import ./report { Report }
 import ./sheet { Mistakes }
 import ./zone_names
 
+// A bank with no networks is never planned for, since its report would be an all-clear.
+claim before Report.new(planned, _) { planned.networks.size > 0 }
+
 // Finds clashing address ranges, and chooses which networks to renumber at a low cost.
 data Options {
   islands: cli.File,    // CSV with the columns island, travel_cost
