@@ -60,7 +60,8 @@
 - In rule 9, the third network may stay or change, and the two may be fixed. Each later one gets one
   warning, in the file's order. It names its first partner in the file, and then the first network
   in the file that both must reach.
-- A file with no `zones` column gets one warning, even if it has no rows. A blank column gets none.
+- A file with no `zones` column gets one warning. A blank column gets none.
+- We're only told that a file has no networks if it has no other mistake. Empty rows don't count.
 - Warnings are printed before the report. A file with mistakes in it gets those, and no warnings.
 - `--pool` is checked after `--zones` and before the files are read, and only its first mistake is
   reported. Any kind of space or line break separates its ranges. If the option is repeated, the

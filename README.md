@@ -30,7 +30,7 @@ No plan costs less.
 
 Both files are UTF-8 CSV with a header, separated by commas or semicolons. Amounts are whole rupiah,
 in plain digits. The first file has the columns `island` and `travel_cost`. The second has a row for
-each network:
+each network, and is refused if it has none:
 
 | Column | Holds |
 |-|-|

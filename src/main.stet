@@ -78,6 +78,10 @@ fn load(options: Options) -> Input {
     inventory.read_networks(text, islands, listed_zones, reads_new_prefix: pool is not none)
   })
 
+  if found.networks.is_empty() {
+    fail BadInput { messages: ["{options.networks} has no networks"] }
+  }
+
   warn_of_slips(options.networks, found)
   if pool is some(listed) { warn_of_public_ranges(listed) }
 

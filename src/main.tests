@@ -256,9 +256,9 @@ test "a misnamed zones column gets one warning, and a blank one gets none" with 
   })
 }
 
-test "a missing zones column is noticed in a file with no rows" with scenarios {
+test "a file with no rows is refused with no warning of its missing zones column" with scenarios {
   with_files(two_islands, "island,branch,network,range,devices,fixed\n", () => {
-    expect run_command(at_ten) == CommandResult { stdout: nothing_to_do, stderr: no_zones_column }
+    expect run_command(at_ten) == refusal("renumber: networks.csv has no networks\n")
   })
 }
 
@@ -400,7 +400,7 @@ test "a wildcard mask in the pool is refused" with scenarios {
 test "a pool range that isn't private gets a warning, unless a file is refused" with scenarios {
   command = "{at_ten} --pool '10.64.0.0/16 11.0.0.0/255.255.0.0 2001:db8::/32'"
   stderr = "renumber: warning: --pool: 11.0.0.0/16 isn't a private range\n"
-  on_two_islands("", () => {
+  on_two_islands("Bali,Ubud,a,10.0.0.0/8,1,no,", () => {
     expect run_command(command) == CommandResult { stdout: nothing_to_do, stderr }
     scenarios.write_file("networks.csv", "{header}Bali,Ubud,a,10.0.0.0/8,1,maybe,")
     expect run_command(command)
