@@ -954,3 +954,18 @@ test "if it has other mistakes, it gets just those" with scenarios {
     expect run_command(usual) == refusal("renumber: networks.csv:{mistake}\n")
   })
 }
+
+test "a plan that costs nothing is the cheapest, even with no search" with scenarios {
+  rows = "Jawa,Bogor,tellers,10.0.1.0/24,5,no,core\nBali,Ubud,tellers,10.0.2.0/24,5,no,core\n"
+  with_files(jawa_and_bali, header + rows, () => {
+    expect run_command("{usual} --search 0") == CommandResult { stdout: nothing_to_do }
+  })
+}
+
+test "so is one whose work is all free" with scenarios {
+  rows = "Jawa,Bogor,tellers,10.0.1.0/24,0,no,\nBali,Ubud,tellers,10.0.1.0/24,5,no,\n"
+  with_files("island,travel_cost\nJawa,0\nBali,900\n", header + rows, () => {
+    expect run_command("{usual} --search 0").stdout
+      .ends_with("in 1 network\nTotal:  Rp 0\nNo plan costs less.\n")
+  })
+}
