@@ -150,6 +150,9 @@ fn Report.verdict(self) -> Str {
   // A plan is only called the cheapest if it is.
   claim if result == "No plan costs less." { costs.costs_least(@bank, @decisions) }
 
+  // Nobody is told to look for a plan that's cheaper than nothing.
+  claim if total_cost(@bank, @decisions) == 0 { result == "No plan costs less." }
+
   if @is_cheapest { return "No plan costs less." }
   "The search stopped at its limit, so a cheaper plan may exist. Try a larger --search."
 }
