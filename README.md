@@ -146,6 +146,7 @@ The plan, even if the search stops early:
 - The text of the `Travel`, `Effort` and `Total` lines is right for the plan. They count each trip,
   and each renumbered network and device, once.
 - The last line only says "No plan costs less" if no cheaper plan keeps the first two rules above.
+  It always says so of a plan whose total is Rp 0.
 - If two networks that stay share an address and needn't communicate, but must both reach a third,
   the later one in the file gets one warning. No other network gets that warning. It's about the
   first such partner and the first such third in the file, but its wording is only tested.

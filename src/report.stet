@@ -153,7 +153,7 @@ fn Report.verdict(self) -> Str {
   // Nobody is told to look for a plan that's cheaper than nothing.
   claim if total_cost(@bank, @decisions) == 0 { result == "No plan costs less." }
 
-  if @is_cheapest { return "No plan costs less." }
+  if @is_cheapest or @bill.total() == 0 { return "No plan costs less." }
   "The search stopped at its limit, so a cheaper plan may exist. Try a larger --search."
 }
 
