@@ -9,10 +9,6 @@
       Bali,Ubud,tellers,10.0.1.0/24,5,no,core,rack 19",Budi
 
   For now rule 16 wins, and such a file is refused too, as README.md says.
-- With `--csv`, where should clashes between fixed networks go? The sheet may hold nothing else, but
-  rule 3 says that we're told of each. For now the report's `UNRESOLVED` lines go to standard error.
-- Should the sheet guard a name that starts with `=`, `+`, `-` or `@`, which a spreadsheet may run as
-  a formula? For now it doesn't, since names are to be spelled as in the report.
 
 ## Rules that must always hold
 1. No two networks that we leave unchanged, and that must communicate, share an address, unless

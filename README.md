@@ -46,6 +46,7 @@ so in both files a row is refused if two of its lines each have at least as many
 counting every separator on the line, quoted or not. An honest note with that many commas is refused
 too, so put such a note on one line. In the networks' file, one line that wide is enough if it reads
 as another network, with a range and a `yes` or `no`. No line of the header may read as one at all.
+A row that was typed with too few cells can still be taken for part of a note.
 
 A misspelled zone hides clashes, so list your zones, as in `--zones "core atm cctv"`. Each row with
 any other zone is then refused. Without that option, a typo such as `coer` in two or more rows is
@@ -131,6 +132,10 @@ Warnings and exit codes are as without `--csv`. Clashes between fixed networks h
 report's `UNRESOLVED` lines go to standard error. The costs are left out, and so is the line that
 says whether the plan is the cheapest.
 
+**New ranges can shift when the networks' file changes,** so one branch may get the range that an
+earlier sheet gave to another. A new sheet replaces the old one: don't let crews work from both. Type
+all finished work into the networks' file first, so that its new ranges count as taken.
+
 ## What's proved
 The proofs are about the networks, the pool and the lengths as they were read. Reading them and
 printing the answers are only tested, except where this list says otherwise. So a row that's misread
@@ -176,6 +181,7 @@ The checks on the input:
   accepted if Python reads it and finds no host bits.
 - With `--zones`, no network in the plan has a zone outside the list. Reading that list, and
   refusing just the rows with another zone, are only tested.
+- No plan is made if no network was read. The refusal's message and exit code are only tested.
 - A pool is never accepted if two of its ranges overlap.
 - The check that a range is large enough for its devices is exact. That it's made on each row's
   range and each written `new_prefix` is only tested. With a blank one, a range that's too small
@@ -192,6 +198,8 @@ is given two new ranges.
 ## What's only tested
 - Reading the files, including the zones, which networks are fixed and which names are the same. A
   slip there could hide a clash from all of the proofs, or count one island as two.
+- That stray quotes make no whole row vanish, and which notes and headings of several lines are
+  refused. Both are tried on generated files.
 - That Python gives a range's true addresses, and that every netmask from /1 to /32 is accepted.
 - The warnings of a range that isn't private or is too small for its devices, a missing `zones`
   column and a zone with one network.
