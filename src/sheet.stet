@@ -15,7 +15,7 @@ pub type Row {
   pub readonly line: Size,
   columns: Map<Text, Size>,  // Each heading's position among the cells.
   cells: List<Text>,
-  pub readonly lines: List<Line>,
+  lines: List<Line>,
 }
 
 // One line of a row, cut at every separator, quoted or not.
