@@ -350,6 +350,22 @@ test "nor does a header that its stray quote has made wider than every row" {
   expect network_mistakes(text) == ["1: a quote joins this row to the ones below it"]
 }
 
+test "a header that hides a network is only reported if the file has no other mistake" {
+  hiding = "{header.trim()},\"notes\nFlores,10.0.0.0/8,no\"\n"
+  expect network_mistakes("\n{hiding}Jawa,Solo,a,10.0.0.0/8,1,no,,\n")
+    == ["2: a quote joins this row to the ones below it"]
+  expect network_mistakes("{hiding}Jawa,,a,10.0.0.0/8,1,no,,\n") == ["3: branch is blank"]
+  expect network_mistakes("fixed,{hiding}") == ["1: the header repeats fixed"]
+}
+
+test "a row that hides a network is refused for its number of cells first, and for a bad cell last" {
+  hiding = "Jawa,,\"a\nFlores,Ende,a,10.0.0.0/8,1,no,\nb\",10.0.0.0/8,1,no,"
+  expect network_mistakes("{header}{hiding},extra\n")
+    == ["2: a row has a different number of cells than the header"]
+  expect network_mistakes("{header}{hiding}\n")
+    == ["2: a quote joins this row to the ones below it"]
+}
+
 // Types a run of ditto marks into some rows, or a quote that's only closed in a later row's note.
 fn add_stray_quotes(edit rows: List<List<Text>>, separator: Str, edit rng: random.Rng) {
   first = rng.between(1, rows.size - 2)

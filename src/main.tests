@@ -969,3 +969,173 @@ test "so is one whose work is all free" with scenarios {
       .ends_with("in 1 network\nTotal:  Rp 0\nNo plan costs less.\n")
   })
 }
+
+test "a row that stops short at a stray quote doesn't hide the network below it" with scenarios {
+  networks = """
+    {header.trim()},notes,contact
+    Jawa,Bogor,tellers,10.0.1.0/24,5,no,core,"old router
+    Bali,Ubud,tellers,10.0.1.0/24,5,no,core,rack 19",Budi
+
+    """
+  with_files(jawa_and_bali, networks, () => {
+    expect run_command(usual) == joined_at("networks.csv", 2)
+  })
+}
+
+test "a stray quote in the header of the islands' file doesn't hide an island" with scenarios {
+  islands_file = "island,travel_cost,\"notes\nJawa\",500,by bus\nBali,900,by ferry\n"
+  with_files(islands_file, header + "Bali,Ubud,tellers,10.0.1.0/24,5,no,\n", () => {
+    expect run_command(usual) == joined_at("islands.csv", 1)
+  })
+}
+
+test "one run reports every bad row, in the file's order" with scenarios {
+  rows = """
+    Jawa,Bogor,tellers,10.0.1.0/24,5,no,
+    jawa,BOGOR,Tellers,10.0.2.0/24,5,no,
+    Bali,Ubud,tellers,10.0.3.1/24,5,no,
+    Lombok,Mataram,tellers,10.0.4.0/24,5,no,
+    """
+  stderr = """
+    renumber: networks.csv:3: network "Tellers" is already on line 2
+    renumber: networks.csv:4: range "10.0.3.1/24" has host bits set; its network is 10.0.3.0/24
+    renumber: networks.csv:5: island "Lombok" isn't in the list of islands
+
+    """
+  with_files(jawa_and_bali, header + rows, () => { expect run_command(usual) == refusal(stderr) })
+}
+
+test "warnings are about the networks' file, then the pool, and then the plan" with scenarios {
+  rows = """
+    Jawa,Jakarta,data center,10.0.0.0/24,400,yes,
+    Jawa,Bogor,tellers,10.0.0.0/16,5,no,core
+    Jawa,Bogor,cameras,192.168.2.0/24,8,no,cctv
+    Bali,Ubud,tellers,192.168.2.0/24,4,no,core
+    Bali,Kuta,tellers,192.186.1.0/24,6,no,core
+    """
+  stdout = """
+    Jawa: one trip at Rp 500, 5 devices at Rp 500
+      Renumber Bogor / tellers (10.0.0.0/16), 5 devices
+        clashes with Jakarta / data center (10.0.0.0/24) on Jawa, which is fixed
+        new range 11.0.0.0/16
+
+    Travel: Rp 500 for 1 trip
+    Effort: Rp 500 for 5 devices in 1 network
+    Total:  Rp 1,000
+    No plan costs less.
+
+    """
+  messages: List<Text> = [
+    "networks.csv:6: 192.186.1.0/24 isn't a private range",
+    "networks.csv:2: 10.0.0.0/24 is too small for 400 devices",
+    `only one network is in the zone "cctv"`,
+    "--pool: 11.0.0.0/16 isn't a private range",
+    "Ubud / tellers (192.168.2.0/24) on Bali shares addresses with "
+      + "Bogor / cameras (192.168.2.0/24) on Jawa, and both must reach "
+      + "Jakarta / data center (10.0.0.0/24) on Jawa",
+    "Bogor / tellers (10.0.0.0/16) on Jawa asks for a /16 for 5 devices; "
+      + "the column new_prefix can give it a smaller range",
+  ]
+  stderr = messages.map(message => "renumber: warning: {message}\n").join("")
+  with_files(jawa_and_bali, header + rows, () => {
+    expect run_command("{usual} --pool 11.0.0.0/16") == CommandResult { stdout, stderr }
+  })
+}
+
+test "costs that can't be added are refused after the warnings about the input" with scenarios {
+  stderr = """
+    renumber: warning: networks.csv:2: 11.0.0.0/24 isn't a private range
+    renumber: warning: --pool: 12.0.0.0/8 isn't a private range
+    renumber: the costs or the devices are too large to add up
+
+    """
+  command = "islands.csv networks.csv --device-cost {Int.max_value()} --pool 12.0.0.0/8"
+  with_networks("Jawa,Solo,lan,11.0.0.0/24,2,no,", () => {
+    expect run_command(command) == refusal(stderr)
+  })
+}
+
+test "a clash between fixed networks has no row in the crews' sheet, and the exit code is 1"
+    with scenarios {
+  rows = """
+    Jawa,Jakarta,atm,10.0.0.0/24,40,yes,
+    Bali,Kuta,atm,10.0.0.0/25,10,yes,
+    Jawa,Bogor,tellers,10.0.0.128/25,5,no,
+    """
+  jakarta = "Jakarta / atm (10.0.0.0/24) on Jawa"
+  stdout = crew_sheet("Jawa,Bogor,tellers,10.0.0.128/25,5,,{jakarta}")
+  stderr = """
+    renumber: UNRESOLVED: 1 clash between fixed networks
+    renumber:   {jakarta} clashes with Kuta / atm (10.0.0.0/25) on Bali
+
+    """
+  with_files(jawa_and_bali, header + rows, () => {
+    expect run_command("{usual} --csv") == CommandResult { exit_code: 1, stdout, stderr }
+  })
+}
+
+test "both files are read as a spreadsheet saves them" with scenarios {
+  islands_file = "\u{feff}Island;Travel_Cost\r\nJawa;500\r\nBali;900\r\n"
+  networks = "\u{feff}No;Island;Branch;Network;Range;Devices;Fixed;Zones;Notes\r\n"
+    + "1;BALI;Ubud;tellers;10.0.1.0/24;4;No;core, atm;rack 1, shelf 2\r\n"
+    + ";;;;;;;;\r\n"
+    + "2;jawa;Bogor;tellers;10.0.1.0/255.255.255.128;7;NO;ATM core;\r\n"
+  stdout = """
+    Jawa: one trip at Rp 500, 7 devices at Rp 700
+      Renumber Bogor / tellers (10.0.1.0/25), 7 devices
+        clashes with Ubud / tellers (10.0.1.0/24) on Bali, which stays
+
+    Travel: Rp 500 for 1 trip
+    Effort: Rp 700 for 7 devices in 1 network
+    Total:  Rp 1,200
+    No plan costs less.
+
+    """
+  with_files(islands_file, networks, () => {
+    expect run_command(usual) == CommandResult { stdout }
+  })
+}
+
+test "a new range never spans two of the pool's ranges, even if they touch" with scenarios {
+  rows = "Jawa,Bogor,tellers,10.0.1.0/24,5,no,\nBali,Ubud,tellers,10.0.1.0/24,5,no,\n"
+  stdout = """
+    Jawa: one trip at Rp 500, 5 devices at Rp 500
+      Renumber Bogor / tellers (10.0.1.0/24), 5 devices
+        clashes with Ubud / tellers (10.0.1.0/24) on Bali, which stays
+        no room in the pool for a /24
+
+    NO ROOM: 1 network got no new range
+
+    Travel: Rp 500 for 1 trip
+    Effort: Rp 500 for 5 devices in 1 network
+    Total:  Rp 1,000
+    No plan costs less.
+
+    """
+  with_files(jawa_and_bali, header + rows, () => {
+    expect run_command("{usual} --pool '10.64.0.0/25 10.64.0.128/25'")
+      == CommandResult { exit_code: 4, stdout }
+  })
+}
+
+test "two networks of one branch clash, and one with no devices still takes a trip" with scenarios {
+  rows = """
+    Bali,Ubud,tellers,10.0.1.0/24,5,no,
+    Bali,Ubud,spare,10.0.1.128/25,0,no,
+    Jawa,Bogor,tellers,10.0.2.0/24,5,no,
+    """
+  stdout = """
+    Bali: one trip at Rp 900, 0 devices at Rp 0
+      Renumber Ubud / spare (10.0.1.128/25), 0 devices
+        clashes with Ubud / tellers (10.0.1.0/24) on Bali, which stays
+
+    Travel: Rp 900 for 1 trip
+    Effort: Rp 0 for 0 devices in 1 network
+    Total:  Rp 900
+    No plan costs less.
+
+    """
+  with_files(jawa_and_bali, header + rows, () => {
+    expect run_command(usual) == CommandResult { stdout }
+  })
+}
