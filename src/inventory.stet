@@ -2,13 +2,13 @@
 import ./address_range
 import ./bank { Island, Network }
 import ./prefixes { Family, Prefix, Request }
-import ./sheet { BadRow, Line, Mistake, Mistakes, Row }
+import ./csv_file { BadRow, Line, Mistake, Mistakes, Row }
 import ./spelling
 import ./zone_names
 
 pub fn read_islands(text: Str) -> List<Island> {
   var islands = List<Island>(), lines = Map<Text, Size>()
-  sheet.each_row(text, ["island", "travel_cost"], optional: [], row => {
+  csv_file.each_row(text, ["island", "travel_cost"], optional: [], row => {
     name = row.name("island")
     refuse_repeat(edit lines, spelling.key(name), row, "island")
     islands.push(Island { name, travel_cost: row.number("travel_cost") })
@@ -55,14 +55,14 @@ pub fn read_networks(
   var requests = List<Request>(), small_ranges = List<SmallRange>()
   required = ["island", "branch", "network", "range", "devices", "fixed"]
   optional: List<Str> = if reads_new_prefix { ["zones", "new_prefix"] } else { ["zones"] }
-  header = sheet.each_row(text, required, optional, row => {
+  header = csv_file.each_row(text, required, optional, row => {
     // A network's zones are positions in this map, which only ever gets listed names.
     invariant are_listed(zone_positions, listed_zones)
     invariant every network in networks {
       every zone in network.zones { 0 <= zone < zone_positions.size }
     }
 
-    if row.whole_lines_without("range").any(reads_as_network) { fail sheet.joined_rows }
+    if row.whole_lines_without("range").any(reads_as_network) { fail csv_file.joined_rows }
     island = island_positions.get(spelling.key(row.name("island")))
       else fail row.bad_cell("island", "isn't in the list of islands")
     branch = row.name("branch")
@@ -107,7 +107,7 @@ pub fn read_networks(
   })
 
   if header.lines.any(reads_as_network) {
-    fail Mistakes { all: [Mistake { line: header.line, message: sheet.joined_rows.message }] }
+    fail Mistakes { all: [Mistake { line: header.line, message: csv_file.joined_rows.message }] }
   }
 
   has_zones_column = header.headings.has("zones")

@@ -7,7 +7,7 @@ const header = "island,branch,network,range,devices,fixed,zones\n"
 
 fn two_islands() -> List<Island> { read_islands("island,travel_cost\nJawa,0\nFlores,9000000\n") }
 
-fn mistakes_in(read: fn() fails sheet.Mistakes) -> List<Text> {
+fn mistakes_in(read: fn() fails csv_file.Mistakes) -> List<Text> {
   read() catch e {
     return e.all.map(mistake => "{mistake.line}: {mistake.message}")
   }
@@ -137,7 +137,7 @@ test "no ASCII sign makes a zone of its own" {
 test "no other sign makes a zone of its own" (sign: Char) { expect_no_guess(sign) }
 
 test "nor does the accent whose case folds to a letter" {
-  expect zones_in("core \u{345} atm") fails sheet.Mistakes { .. }
+  expect zones_in("core \u{345} atm") fails csv_file.Mistakes { .. }
 }
 
 test "a word that stands for every zone, or for no answer, isn't a zone's name" (seed: u32) {
@@ -145,8 +145,8 @@ test "a word that stands for every zone, or for no answer, isn't a zone's name" 
   for words in [
     "all", "any", "semua", "none", "tidak ada", "NA", "#N/A", "NULL", "TBD", "unknown",
   ] {
-    expect zones_in(retyped(words, edit rng)) fails sheet.Mistakes { .. }
-    expect zones_in("core {words}") fails sheet.Mistakes { .. }
+    expect zones_in(retyped(words, edit rng)) fails csv_file.Mistakes { .. }
+    expect zones_in("core {words}") fails csv_file.Mistakes { .. }
   }
 }
 

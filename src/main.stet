@@ -10,7 +10,7 @@ import ./inventory { Inventory }
 import ./pools { Pool }
 import ./prefixes { Request }
 import ./report { Report }
-import ./sheet { Mistakes }
+import ./csv_file { Mistakes }
 import ./zone_names
 
 // A bank with no networks is never planned for, since its report would be an all-clear.
