@@ -2,13 +2,13 @@
 import ./address_range
 import ./bank { Island, Network }
 import ./prefixes { Family, Prefix, Request }
-import ./csv_file { BadRow, Line, Mistake, Mistakes, Row }
+import ./csv_file { Columns, Row }
 import ./spelling
 import ./zone_names
 
 pub fn read_islands(text: Str) -> List<Island> {
   var islands = List<Island>(), lines = Map<Text, Size>()
-  csv_file.each_row(text, ["island", "travel_cost"], optional: [], row => {
+  csv_file.each_row(text, Columns { required: ["island", "travel_cost"] }, row => {
     name = row.name("island")
     refuse_repeat(edit lines, spelling.key(name), row, "island")
     islands.push(Island { name, travel_cost: row.number("travel_cost") })
@@ -53,16 +53,19 @@ pub fn read_networks(
   var networks = List<Network>(), zone_positions = Map<Text, Int>()
   var lines = Map<(Size, Text, Text), Size>(), public_ranges = List<PublicRange>()
   var requests = List<Request>(), small_ranges = List<SmallRange>()
-  required = ["island", "branch", "network", "range", "devices", "fixed"]
-  optional: List<Str> = if reads_new_prefix { ["zones", "new_prefix"] } else { ["zones"] }
-  header = csv_file.each_row(text, required, optional, row => {
+  columns = Columns {
+    required: ["island", "branch", "network", "range", "devices", "fixed"],
+    optional: if reads_new_prefix { ["zones", "new_prefix"] } else { ["zones"] },
+    range: "range",
+  }
+
+  header = csv_file.each_row(text, columns, row => {
     // A network's zones are positions in this map, which only ever gets listed names.
     invariant are_listed(zone_positions, listed_zones)
     invariant every network in networks {
       every zone in network.zones { 0 <= zone < zone_positions.size }
     }
 
-    if row.whole_lines_without("range").any(reads_as_network) { fail csv_file.joined_rows }
     island = island_positions.get(spelling.key(row.name("island")))
       else fail row.bad_cell("island", "isn't in the list of islands")
     branch = row.name("branch")
@@ -96,7 +99,7 @@ pub fn read_networks(
       zones: read_zones(row, listed_zones, edit zone_positions),
     })
 
-    has_new_prefix = reads_new_prefix and not spelling.is_blank(row.cell("new_prefix"))
+    has_new_prefix = not spelling.is_blank(row.cell("new_prefix"))
     prefix = if has_new_prefix {
       read_new_prefix(row, range.prefix.family, devices)
     } else {
@@ -106,11 +109,7 @@ pub fn read_networks(
     requests.push(Request { prefix, has_new_prefix })
   })
 
-  if header.lines.any(reads_as_network) {
-    fail Mistakes { all: [Mistake { line: header.line, message: csv_file.joined_rows.message }] }
-  }
-
-  has_zones_column = header.headings.has("zones")
+  has_zones_column = header.has("zones")
   Inventory {
     networks,
     requests,
@@ -119,14 +118,6 @@ pub fn read_networks(
     public_ranges,
     small_ranges,
   }
-}
-
-// Counting cells misses a row that quotes have joined to a shorter one, but its range and its yes
-// or no give it away. A lost island needs no such check, since its networks are then refused.
-fn reads_as_network(line: Line) -> Bool {
-  cells = line.cells.map(cell => spelling.key(cell))
-  cells.any(cell => cell is "yes" | "no")
-    and cells.any(cell => address_range.is_written_as_range(cell))
 }
 
 fn read_new_prefix(row: Row, family: Family, devices: Size) -> Prefix {

@@ -8,6 +8,10 @@ pub fn key(text: Str) -> Text { unicode.name_key(as_seen(text)) }
 
 pub fn is_blank(text: Str) -> Bool { as_seen(text).is_empty() }
 
+pub fn is_plain_digits(text: Str) -> Bool {
+  not text.is_empty() and text.bytes.all(byte => byte.is_digit())
+}
+
 // The text's visible words, with one plain space between them.
 pub fn as_seen(text: Str) -> Text {
   var visible = ""
