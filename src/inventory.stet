@@ -1,5 +1,5 @@
 // Reads the bank's lists of islands and networks.
-import ./address_range
+import ./address_range { Range }
 import ./bank { Island, Network }
 import ./prefixes { Family, Prefix, Request }
 import ./csv_file { Columns, Row }
@@ -18,19 +18,15 @@ pub fn read_islands(text: Str) -> List<Island> {
 }
 
 pub data Inventory {
-  networks: List<Network>,
-  requests: List<Request>,  // One for each network. They're kept apart, so that no plan sees them.
-  zones: List<Text>,        // Each zone's name, at the position by which the networks refer to it.
+  entries: List<Entry>,
+  zones: List<Text>,  // Each zone's name, at the position by which the networks refer to it.
   has_zones_column: Bool,
-  public_ranges: List<PublicRange>,
-  small_ranges: List<SmallRange>,
 }
 
-// A mistyped address would likely be one, and would hide clashes.
-pub data PublicRange { line: Size, text: Text }
+// One row of the networks' file. Its request is kept out of the network, so that no plan sees it.
+pub data Entry { line: Size, network: Network, range: Range, request: Request }
 
-// A range that can't hold its row's devices. A mistyped length may be one, and would hide clashes.
-pub data SmallRange { line: Size, text: Text, devices: Size }
+pub fn Inventory.networks(self) -> List<Network> { @entries.map(entry => entry.network) }
 
 // With `listed_zones`, which holds spelling keys, a row that has any other zone is refused.
 pub fn read_networks(
@@ -40,7 +36,7 @@ pub fn read_networks(
   reads_new_prefix: Bool = false,
 ) -> Inventory {
   claim if succeeds and listed_zones is some(listed) {
-    every network in result.networks {
+    every network in result.networks() {
       every zone in network.zones {
         0 <= zone < result.zones.size and listed.has(result.zones[zone])
       }
@@ -50,9 +46,8 @@ pub fn read_networks(
   var island_positions = Map<Text, Size>()
   for at, island in islands { island_positions[spelling.key(island.name)] = at }
 
-  var networks = List<Network>(), zone_positions = Map<Text, Int>()
-  var lines = Map<(Size, Text, Text), Size>(), public_ranges = List<PublicRange>()
-  var requests = List<Request>(), small_ranges = List<SmallRange>()
+  var entries = List<Entry>(), zone_positions = Map<Text, Int>()
+  var lines = Map<(Size, Text, Text), Size>()
   columns = Columns {
     required: ["island", "branch", "network", "range", "devices", "fixed"],
     optional: if reads_new_prefix { ["zones", "new_prefix"] } else { ["zones"] },
@@ -62,8 +57,8 @@ pub fn read_networks(
   header = csv_file.each_row(text, columns, row => {
     // A network's zones are positions in this map, which only ever gets listed names.
     invariant are_listed(zone_positions, listed_zones)
-    invariant every network in networks {
-      every zone in network.zones { 0 <= zone < zone_positions.size }
+    invariant every entry in entries {
+      every zone in entry.network.zones { 0 <= zone < zone_positions.size }
     }
 
     island = island_positions.get(spelling.key(row.name("island")))
@@ -79,16 +74,8 @@ pub fn read_networks(
       fail row.bad_cell("range", e.message())
     }
 
-    if range.is_public_ipv4() {
-      public_ranges.push(PublicRange { line: row.line, text: range.text })
-    }
-
     devices = row.number("devices")
-    if not range.prefix.can_hold(devices) {
-      small_ranges.push(SmallRange { line: row.line, text: range.text, devices })
-    }
-
-    networks.push(Network {
+    network = Network {
       branch,
       name,
       island,
@@ -97,7 +84,7 @@ pub fn read_networks(
       devices,
       is_fixed: row.yes_or_no("fixed"),
       zones: read_zones(row, listed_zones, edit zone_positions),
-    })
+    }
 
     has_new_prefix = not spelling.is_blank(row.cell("new_prefix"))
     prefix = if has_new_prefix {
@@ -106,18 +93,11 @@ pub fn read_networks(
       range.prefix
     }
 
-    requests.push(Request { prefix, has_new_prefix })
+    request = Request { prefix, has_new_prefix }
+    entries.push(Entry { line: row.line, network, range, request })
   })
 
-  has_zones_column = header.has("zones")
-  Inventory {
-    networks,
-    requests,
-    zones: zone_positions.keys(),
-    has_zones_column,
-    public_ranges,
-    small_ranges,
-  }
+  Inventory { entries, zones: zone_positions.keys(), has_zones_column: header.has("zones") }
 }
 
 fn read_new_prefix(row: Row, family: Family, devices: Size) -> Prefix {
@@ -179,8 +159,8 @@ fn refuse_repeat<K: Key + Copy + Owned>(edit lines: Map<K, Size>, key: K, row: R
 // The zones that have just one network. A misspelled zone would be one, and would hide clashes.
 pub fn Inventory.lone_zones(self) -> List<Text> {
   var members = List.filled(@zones.size, 0)
-  for network in @networks {
-    for zone in network.zones { members[zone] += 1 }
+  for entry in @entries {
+    for zone in entry.network.zones { members[zone] += 1 }
   }
 
   var lone = List<Text>()

@@ -21,7 +21,7 @@ fn network_mistakes(text: Str) -> List<Text> {
 
 test "a row becomes a network" {
   text = header + " FLORES ,Ende,tellers,10.1.0.0/255.255.255.0,12,Yes,core atm\n"
-  expect read_networks(text, two_islands()).networks == [
+  expect read_networks(text, two_islands()).networks() == [
     Network {
       branch: "Ende",
       name: "tellers",
@@ -48,9 +48,9 @@ test "every row is read as it was written" (rows: List<Listed>) {
   }
 
   found = read_networks(text, two_islands())
-  expect found.networks.size == rows.size
+  expect found.networks().size == rows.size
   for at, row in rows {
-    network = found.networks[at]
+    network = found.networks()[at]
     expect network.name == "lan {at}" and network.island == if row.is_on_flores { 1 } else { 0 }
     expect network.span == address_range.read_range("10.0.{row.subnet}.0/24").span
     expect network.devices == row.devices and network.is_fixed == row.is_fixed
@@ -66,7 +66,7 @@ test "a spreadsheet's semicolons, mark, headings, extra columns and empty rows a
 
 test "the zones column may be left out" {
   text = "island,branch,network,range,devices,fixed\nJawa,Solo,lan,10.0.0.0/8,1,no\n"
-  expect read_networks(text, two_islands()).networks[0].zones == []
+  expect read_networks(text, two_islands()).networks()[0].zones == []
 }
 
 test "zones are matched whatever their case and separator, and a lone one is found" {
@@ -78,14 +78,14 @@ test "zones are matched whatever their case and separator, and a lone one is fou
       """,
     two_islands(),
   )
-  expect inventory.networks.map(network => network.zones) == [[0, 1], [1, 0], [2]]
+  expect inventory.networks().map(network => network.zones) == [[0, 1], [1, 0], [2]]
   expect inventory.lone_zones() == ["coer"]
 }
 
 // The names of the zones that a network with this cell is in.
 fn zones_in(cell: Str) -> List<Text> {
   inventory = read_networks("{header}Jawa,Solo,a,10.0.0.0/8,1,no,\"{cell}\"\n", two_islands())
-  inventory.networks[0].zones.map(zone => inventory.zones[zone])
+  inventory.networks()[0].zones.map(zone => inventory.zones[zone])
 }
 
 // Two zones that were read as one would hide the clashes in both.
@@ -327,7 +327,7 @@ test "wherever stray quotes fall, every row's network is read or the file is ref
 
     text = rows.map(row => row.join(separator)).join(ending)
     found = read_networks(text, two_islands()) catch _ { continue }
-    expect found.networks.map(each => each.range) == List.filled_by(5, at => "10.0.{at}.0/24")
+    expect found.networks().map(each => each.range) == List.filled_by(5, at => "10.0.{at}.0/24")
   }
 }
 
@@ -403,7 +403,7 @@ test "whatever the notes and ditto marks, every network is read or the file is r
     for _ in 0..rng.between(1, 2) { add_stray_quotes(edit rows, separator, edit rng) }
     text = rows.map(row => row.join(separator)).join(ending)
     found = read_networks(text, two_islands()) catch _ { continue }
-    expect found.networks.map(each => each.range) == ranges.filter(range => text.contains(range))
+    expect found.networks().map(each => each.range) == ranges.filter(range => text.contains(range))
   }
 }
 
@@ -529,7 +529,7 @@ test "even if more stray quotes make the rows below as wide as it is" {
 test "a cell may still have several lines, and many commas" {
   address = "\"Jl. Slamet Riyadi 1, RT 1, RW 2,\nKauman, Pasar Kliwon, Solo, Jawa Tengah\n57112\""
   text = "{header.trim()},address\nJawa,Solo,\"a,b\",10.0.0.0/8,1,no,\"core,\natm\",{address}\n"
-  expect read_networks(text, two_islands()).networks.map(each => each.zones) == [[0, 1]]
+  expect read_networks(text, two_islands()).networks().map(each => each.zones) == [[0, 1]]
 }
 
 test "an empty row above the header is ignored" {
@@ -604,7 +604,7 @@ const sized_header = "island,branch,network,range,devices,fixed,new_prefix\n"
 
 fn request_of(range: Str, devices: Int, new_prefix: Str) -> Request {
   text = "{sized_header}Jawa,Solo,lan,{range},{devices},yes,{new_prefix}\n"
-  read_networks(text, two_islands(), reads_new_prefix: true).requests[0]
+  read_networks(text, two_islands(), reads_new_prefix: true).entries[0].request
 }
 
 fn request_mistakes(range: Str, devices: Int, new_prefix: Str) -> List<Text> {

@@ -11,6 +11,7 @@ import ./pools { Pool }
 import ./prefixes { Request }
 import ./report { Report }
 import ./csv_file { Mistakes }
+import ./warnings
 import ./zone_names
 
 // A bank with no networks is never planned for, since its report would be an all-clear.
@@ -78,41 +79,20 @@ fn load(options: Options) -> Input {
     inventory.read_networks(text, islands, listed_zones, reads_new_prefix: pool is not none)
   })
 
-  if found.networks.is_empty() {
+  networks = found.networks()
+  if networks.is_empty() {
     fail BadInput { messages: ["{options.networks} has no networks"] }
   }
 
-  warn_of_slips(options.networks, found)
-  if pool is some(listed) { warn_of_public_ranges(listed) }
+  warn(warnings.about_networks_file("{options.networks}", found))
+  if pool is some(listed) { warn(warnings.about_pool(listed)) }
 
-  bank = Bank { islands, networks: found.networks, device_cost: options.device_cost }
+  bank = Bank { islands, networks, device_cost: options.device_cost }
   if not bank.has_countable_costs() {
     fail BadInput { messages: ["the costs or the devices are too large to add up"] }
   }
 
-  Input { bank, pool, requests: found.requests }
-}
-
-fn warn_of_slips(file: cli.File, found: Inventory) {
-  if not found.has_zones_column {
-    warn("{file} has no zones column, so every network must communicate with every other")
-  }
-
-  for range in found.public_ranges {
-    warn("{file}:{range.line}: {range.text} isn't a private range")
-  }
-
-  for range in found.small_ranges {
-    warn("{file}:{range.line}: {range.text} is too small for {range.devices.with_noun("device")}")
-  }
-
-  for zone in found.lone_zones() { warn("only one network is in the zone \"{zone}\"") }
-}
-
-fn warn_of_public_ranges(pool: Pool) {
-  for range in pool.ranges {
-    if range.is_public_ipv4() { warn("--pool: {range.text} isn't a private range") }
-  }
+  Input { bank, pool, requests: found.entries.map(entry => entry.request) }
 }
 
 fn run(options: Options) -> Outcome {
@@ -123,7 +103,7 @@ fn run(options: Options) -> Outcome {
 
   var found = Report(bank, Int(options.search) * 1_000_000)
   if pool is some(listed) { found.give_new_ranges(listed, requests) }
-  for message in found.warnings() + found.size_warnings() { warn(message) }
+  warn(warnings.about_plan(found))
   (if options.csv { print_crew_sheet(found) } else { print_report(found) }) catch e {
     complain("the output is incomplete: {e}")
     return :output_lost
@@ -143,7 +123,9 @@ fn print_crew_sheet(found: Report) {
   io.with_stdout(add => for row in found.crew_sheet() { add("{csv_line.of(row)}\n") })
 }
 
-fn warn(message: Str) { complain("warning: {message}") }
+fn warn(messages: [Text]) {
+  for message in messages { complain("warning: {message}") }
+}
 
 fn complain(message: Str) { io.print_error("renumber: {printable(message)}") }
 

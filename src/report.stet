@@ -12,13 +12,13 @@ import ./spelling
 
 // A bank, and all that's printed about it.
 pub type Report {
-  bank: Bank,
-  decisions: List<Decision>,
+  pub readonly bank: Bank,
+  pub readonly decisions: List<Decision>,
   bill: Bill,
   pub readonly unresolved: List<Pair>,
-  lookalikes: List<Lookalike>,
+  pub readonly lookalikes: List<Lookalike>,
   is_cheapest: Bool,
-  allotment: Allotment? = none,  // Without a pool, there's none.
+  pub readonly allotment: Allotment? = none,  // Without a pool, there's none.
 }
   claim plan.is_allowed(@bank.networks, @decisions)
   claim plan.is_justified(@bank.networks, @decisions)
@@ -90,28 +90,6 @@ pub fn Report.unserved(self) -> Size {
       and not (given.demand.can_fit(:ipv4) and given.demand.can_fit(:ipv6)))
 
   @allotment?.unserved() else 0
-}
-
-pub fn Report.warnings(self) -> List<Text> {
-  claim result.size == @lookalikes.size
-  claim every at in 0..result.size { result[at] == warning(@bank, @lookalikes[at]) }
-
-  @lookalikes.map(alike => warning(@bank, alike))
-}
-
-fn warning(bank: Bank, alike: Lookalike) -> Text {
-  "{located(bank, alike.later)} shares addresses with {located(bank, alike.partner)}, "
-    + "and both must reach {located(bank, alike.third)}"
-}
-
-pub fn Report.size_warnings(self) -> List<Text> {
-  allotment = @allotment else return []
-  requests = allotment.demand.requests
-  allotment.demand.changes.filter(at => requests[at].is_large_by_default()).map(at => {
-    devices = @bank.networks[at].devices.with_noun("device")
-    "{located(@bank, at)} asks for a /{requests[at].prefix.length} for {devices}; "
-      + "the column new_prefix can give it a smaller range"
-  })
 }
 
 // The lines aren't collected, since a few thousand fixed networks can have millions of clashes.
@@ -270,7 +248,7 @@ fn named(bank: Bank, at: Size) -> Text {
   "{network.branch} / {network.name} ({network.range})"
 }
 
-fn located(bank: Bank, at: Size) -> Text {
+pub fn located(bank: Bank, at: Size) -> Text {
   "{named(bank, at)} on {bank.islands[bank.networks[at].island].name}"
 }
 

@@ -1,7 +1,9 @@
 import random
 import ./bank { Island, Network }
 import ./prefixes { Prefix }
-import ./samples { bank_of, model_clash, model_lookalikes, network, random_bank, retyped }
+import ./samples {
+  bank_of, branches_in_order, model_clash, model_name, model_place, named_bank, network, retyped,
+}
 
 fn lines_of(report: Report) -> List<Text> {
   var lines = List<Text>()
@@ -29,32 +31,9 @@ test "a branch's work stays together, however its name was typed" (seed: u32) {
     == ["0", "2", "4", "1", "3", "5"]
 }
 
-const branches_in_order = ["alor", "Bima", "curup", "Dompu"]
-
-// No two names are the same, the islands' aren't in order, and the amounts need commas.
-fn named_bank(seed: Int) -> Bank {
-  Bank { islands, networks, device_cost } = random_bank(seed)
-  var rng = random.new(seed + 1)
-  Bank {
-    islands: List.filled_by(islands.size, at => {
-      Island { name: "Pulau {9 - at}", travel_cost: islands[at].travel_cost * 500 }
-    }),
-    networks: List.filled_by(networks.size, at => {
-      Network { ..networks[at], branch: branches_in_order[rng.below(4)], name: "lan {at}" }
-    }),
-    device_cost: device_cost * 500,
-  }
-}
-
 // The model below takes a plan's decisions, and words them with none of the report's code.
 fn model_count(count: Int, noun: Str) -> Text {
   if count == 1 { "1 {noun}" } else { "{count} {noun}s" }
-}
-
-fn model_name(each: Network) -> Text { "{each.branch} / {each.name} ({each.range})" }
-
-fn model_place(bank: Bank, each: Network) -> Text {
-  "{model_name(each)} on {bank.islands[each.island].name}"
 }
 
 fn model_unresolved(bank: Bank) -> List<Text> {
@@ -113,17 +92,6 @@ test "every line is as a plain model words it" (seed: u32) {
   bank = named_bank(seed)
   report = Report(bank, 10_000_000)
   expect lines_of(report) == model_report(bank, report.decisions)
-}
-
-test "so is every warning" (seed: u32) {
-  bank = named_bank(seed)
-  report = Report(bank, 10_000_000)
-  expect report.warnings() == model_lookalikes(bank.networks, report.decisions).map(alike => {
-    later = model_place(bank, bank.networks[alike.later])
-    partner = model_place(bank, bank.networks[alike.partner])
-    third = model_place(bank, bank.networks[alike.third])
-    "{later} shares addresses with {partner}, and both must reach {third}"
-  })
 }
 
 test "a pool only adds a line to each change, and a count of those with no room" (seed: u32) {

@@ -51,6 +51,23 @@ pub fn random_bank(seed: Int) -> Bank {
   bank_of(travel_costs, networks, device_cost: rng.below(4))
 }
 
+pub const branches_in_order = ["alor", "Bima", "curup", "Dompu"]
+
+// No two names are the same, the islands' aren't in order, and the amounts need commas.
+pub fn named_bank(seed: Int) -> Bank {
+  Bank { islands, networks, device_cost } = random_bank(seed)
+  var rng = random.new(seed + 1)
+  Bank {
+    islands: List.filled_by(islands.size, at => {
+      Island { name: "Pulau {9 - at}", travel_cost: islands[at].travel_cost * 500 }
+    }),
+    networks: List.filled_by(networks.size, at => {
+      Network { ..networks[at], branch: branches_in_order[rng.below(4)], name: "lan {at}" }
+    }),
+    device_cost: device_cost * 500,
+  }
+}
+
 // The models are written from the spec, and share nothing with the code.
 pub fn model_clash(a: Network, b: Network) -> Bool { are_linked(a, b) and not are_apart(a, b) }
 
@@ -60,6 +77,12 @@ fn are_apart(a: Network, b: Network) -> Bool {
 
 fn are_linked(a: Network, b: Network) -> Bool {
   a.zones == [] or b.zones == [] or Set.of(a.zones).has_any(Set.of(b.zones))
+}
+
+pub fn model_name(each: Network) -> Text { "{each.branch} / {each.name} ({each.range})" }
+
+pub fn model_place(bank: Bank, each: Network) -> Text {
+  "{model_name(each)} on {bank.islands[each.island].name}"
 }
 
 // Tries every three networks, and keeps the first match for each later one.
