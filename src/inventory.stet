@@ -46,58 +46,78 @@ pub fn read_networks(
   var island_positions = Map<Text, Size>()
   for at, island in islands { island_positions[spelling.key(island.name)] = at }
 
-  var entries = List<Entry>(), zone_positions = Map<Text, Int>()
-  var lines = Map<(Size, Text, Text), Size>()
-  columns = Columns {
-    required: ["island", "branch", "network", "range", "devices", "fixed"],
-    optional: if reads_new_prefix { ["zones", "new_prefix"] } else { ["zones"] },
-    range: "range",
-  }
-
-  header = csv_file.each_row(text, columns, row => {
+  var entries = List<Entry>(), lines = Map<Place, Size>(), zone_positions = Map<Text, Int>()
+  header = csv_file.each_row(text, network_columns(reads_new_prefix), row => {
     // A network's zones are positions in this map, which only ever gets listed names.
     invariant are_listed(zone_positions, listed_zones)
     invariant every entry in entries {
       every zone in entry.network.zones { 0 <= zone < zone_positions.size }
     }
 
-    island = island_positions.get(spelling.key(row.name("island")))
-      else fail row.bad_cell("island", "isn't in the list of islands")
-    branch = row.name("branch")
-    name = row.name("network")
-
-    // A row that's listed twice would clash with itself.
-    key = (island, spelling.key(branch), spelling.key(name))
-    refuse_repeat(edit lines, key, row, "network")
-
-    range = address_range.read_range(row.cell("range")) catch e {
-      fail row.bad_cell("range", e.message())
-    }
-
-    devices = row.number("devices")
-    network = Network {
-      branch,
-      name,
-      island,
-      range: range.text,
-      span: range.span,
-      devices,
-      is_fixed: row.yes_or_no("fixed"),
-      zones: read_zones(row, listed_zones, edit zone_positions),
-    }
-
-    has_new_prefix = not spelling.is_blank(row.cell("new_prefix"))
-    prefix = if has_new_prefix {
-      read_new_prefix(row, range.prefix.family, devices)
-    } else {
-      range.prefix
-    }
-
-    request = Request { prefix, has_new_prefix }
-    entries.push(Entry { line: row.line, network, range, request })
+    place = read_place(row, island_positions)
+    refuse_repeat(edit lines, place.key(), row, "network")  // A repeat would clash with itself.
+    entries.push(read_entry(row, place, listed_zones, edit zone_positions))
   })
 
   Inventory { entries, zones: zone_positions.keys(), has_zones_column: header.has("zones") }
+}
+
+fn network_columns(reads_new_prefix: Bool) -> Columns {
+  Columns {
+    required: ["island", "branch", "network", "range", "devices", "fixed"],
+    optional: if reads_new_prefix { ["zones", "new_prefix"] } else { ["zones"] },
+    range: "range",
+  }
+}
+
+// Which network a row is about. Two rows are about the same one if their keys are equal.
+data Place { island: Size, branch: Text, network: Text }
+
+fn Place.key(self) -> Place {
+  Place { island: @island, branch: spelling.key(@branch), network: spelling.key(@network) }
+}
+
+fn read_place(row: Row, island_positions: Map<Text, Size>) -> Place {
+  island = island_positions.get(spelling.key(row.name("island")))
+    else fail row.bad_cell("island", "isn't in the list of islands")
+  Place { island, branch: row.name("branch"), network: row.name("network") }
+}
+
+fn read_entry(
+  row: Row,
+  take place: Place,
+  listed_zones: Set<Text>?,
+  edit zone_positions: Map<Text, Int>,
+) -> Entry {
+  proved require are_listed(zone_positions, listed_zones)
+  claim are_listed(zone_positions, listed_zones) and zone_positions.size >= old zone_positions.size
+  claim if succeeds {
+    every zone in result.network.zones { 0 <= zone < zone_positions.size }
+  }
+
+  range = address_range.read_range(row.cell("range")) catch e {
+    fail row.bad_cell("range", e.message())
+  }
+
+  network = Network {
+    branch: place.branch,
+    name: place.network,
+    island: place.island,
+    range: range.text,
+    span: range.span,
+    devices: row.number("devices"),
+    is_fixed: row.yes_or_no("fixed"),
+    zones: read_zones(row, listed_zones, edit zone_positions),
+  }
+
+  request = read_request(row, range.prefix, network.devices)
+  Entry { line: row.line, network, range, request }
+}
+
+fn read_request(row: Row, current: Prefix, devices: Size) -> Request {
+  has_new_prefix = not spelling.is_blank(row.cell("new_prefix"))
+  prefix = if has_new_prefix { read_new_prefix(row, current.family, devices) } else { current }
+  Request { prefix, has_new_prefix }
 }
 
 fn read_new_prefix(row: Row, family: Family, devices: Size) -> Prefix {
