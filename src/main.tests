@@ -2,16 +2,26 @@
 import random
 import server/scenarios { CommandResult, run_command }
 
-const islands = "island,travel_cost\nJawa,500\nFlores,9000\nAmbon,12000\n"
+const usual_islands = "island,travel_cost\nJawa,500\nBali,900\nFlores,9000\nAmbon,12000\n"
+const usual_command = "islands.csv networks.csv --device-cost 100"
 const header = "island,branch,network,range,devices,fixed,zones\n"
-const usual = "islands.csv networks.csv --device-cost 100"
+const new_prefix_header = "island,branch,network,range,devices,fixed,zones,new_prefix\n"
 
-fn with_files(islands_file: Str, networks_file: Str, scene: fn()) {
-  files = [("islands.csv", islands_file), ("networks.csv", networks_file)]
-  scenarios.run(main, autostart: false, files: files.map(x => (x.0, x.1.bytes)), scene)
+// Runs the command once, on a new machine that has these two files.
+fn run_on(
+  networks: Str,
+  options: Str = "",
+  islands: Str = usual_islands,
+  command: Str = usual_command,
+) -> CommandResult {
+  files = [("islands.csv", islands.bytes), ("networks.csv", networks.bytes)]
+  var result: CommandResult? = none
+  scenarios.run(main, autostart: false, files: files, () => {
+    result = run_command("{command} {options}")
+  })
+
+  result else panic("the scene ran")
 }
-
-fn with_networks(rows: Str, scene: fn()) { with_files(islands, "{header}{rows}\n", scene) }
 
 fn refusal(message: Str) -> CommandResult { CommandResult { exit_code: 2, stderr: message } }
 
@@ -43,7 +53,7 @@ test "the work is printed by island and branch, with one trip for each island" w
     No plan costs less.
 
     """
-  with_networks(rows, () => { expect run_command(usual) == CommandResult { stdout } })
+  expect run_on(header + rows) == CommandResult { stdout }
 }
 
 test "a clash between fixed networks is reported, with the exit code 1" with scenarios {
@@ -60,9 +70,7 @@ test "a clash between fixed networks is reported, with the exit code 1" with sce
     No plan costs less.
 
     """
-  with_networks(rows, () => {
-    expect run_command(usual) == CommandResult { exit_code: 1, stdout }
-  })
+  expect run_on(header + rows) == CommandResult { exit_code: 1, stdout }
 }
 
 test "networks in different zones may overlap, and a zone of one gets a warning" with scenarios {
@@ -71,61 +79,49 @@ test "networks in different zones may overlap, and a zone of one gets a warning"
     Jawa,Solo,b,10.0.1.0/24,1,no,core
     Ambon,Ambon,a,10.0.0.0/24,1,no,coer
     """
-  with_networks(rows, () => {
-    result = run_command(usual)
-    expect result.exit_code == 0 and result.stdout.starts_with("No network is to be renumbered.")
-    expect result.stderr == "renumber: warning: only one network is in the zone \"coer\"\n"
-  })
+  result = run_on(header + rows)
+  expect result.exit_code == 0 and result.stdout.starts_with("No network is to be renumbered.")
+  expect result.stderr == "renumber: warning: only one network is in the zone \"coer\"\n"
 }
 
 test "a wildcard mask stops the run before any plan is printed" with scenarios {
-  with_networks("Jawa,Solo,lan,10.0.0.0/0.0.0.255,1,no,", () => {
-    expect run_command(usual) == refusal(
-      "renumber: networks.csv:2: range \"10.0.0.0/0.0.0.255\" has a wildcard mask, which Python "
-        + "would read as 10.0.0.0/24; write the prefix length you mean\n"
-    )
-  })
+  expect run_on(header + "Jawa,Solo,lan,10.0.0.0/0.0.0.255,1,no,") == refusal(
+    "renumber: networks.csv:2: range \"10.0.0.0/0.0.0.255\" has a wildcard mask, which Python "
+      + "would read as 10.0.0.0/24; write the prefix length you mean\n"
+  )
 }
 
 test "a missing file, a bad option and costs that can't be added are refused" with scenarios {
-  with_networks("Jawa,Solo,lan,10.0.0.0/24,2,no,", () => {
-    expect run_command("islands.csv x --device-cost 1")
-      == refusal("renumber: x: no such file or folder\n")
-    expect run_command("islands.csv networks.csv --device-cost {Int.max_value()}")
-      == refusal("renumber: the costs or the devices are too large to add up\n")
-    expect run_command("islands.csv networks.csv").exit_code == 2
-    expect run_command("islands.csv networks.csv --device-cost=-1").exit_code == 2
-  })
+  networks = header + "Jawa,Solo,lan,10.0.0.0/24,2,no,"
+  expect run_on(networks, command: "islands.csv x --device-cost 1")
+    == refusal("renumber: x: no such file or folder\n")
+  expect run_on(networks, command: "islands.csv networks.csv --device-cost {Int.max_value()}")
+    == refusal("renumber: the costs or the devices are too large to add up\n")
+  expect run_on(networks, command: "islands.csv networks.csv").exit_code == 2
+  expect run_on(networks, command: "islands.csv networks.csv --device-cost=-1").exit_code == 2
 }
 
 test "a name can't add a line to the plan" with scenarios {
   rows = "Jawa,Solo,a,10.0.0.0/8,1,yes,\nJawa,\"x\nTotal: 0\u{1b}\",b,10.0.0.0/8,1,no,"
-  with_networks(rows, () => {
-    expect run_command(usual).stdout.contains("Renumber x\u{fffd}Total: 0\u{fffd} / b")
-  })
+  expect run_on(header + rows).stdout.contains("Renumber x\u{fffd}Total: 0\u{fffd} / b")
 }
 
 test "a search that's cut short still gives a plan, and doesn't call it the cheapest"
     with scenarios {
-  with_networks("Jawa,Solo,a,10.0.0.0/8,1,no,\nAmbon,Ambon,b,10.0.0.0/8,1,no,", () => {
-    stdout = run_command("{usual} --search 0").stdout
-    expect stdout.contains("Renumber Solo") and stdout.contains("a cheaper plan may exist")
-  })
+  networks = header + "Jawa,Solo,a,10.0.0.0/8,1,no,\nAmbon,Ambon,b,10.0.0.0/8,1,no,"
+  stdout = run_on(networks, "--search 0").stdout
+  expect stdout.contains("Renumber Solo") and stdout.contains("a cheaper plan may exist")
 }
 
 test "--search counts in millions of steps" with scenarios {
   rows = List.filled_by(100, at => "Jawa,Solo,lan {at},10.0.0.0/8,{at + 1},no,")
-  with_networks(rows.join("\n"), () => {
-    stdout = run_command("{usual} --search 1").stdout
-    expect stdout.ends_with("Total:  Rp 495,500\nNo plan costs less.\n")
-  })
+  stdout = run_on(header + rows.join("\n"), "--search 1").stdout
+  expect stdout.ends_with("Total:  Rp 495,500\nNo plan costs less.\n")
 }
 
 test "a cell can't add a line to a complaint" with scenarios {
-  with_networks("\"x\ny\",Solo,a,10.0.0.0/8,1,no,", () => {
-    expect run_command(usual)
-      == refusal("renumber: networks.csv:2: island \"x\u{fffd}y\" isn't in the list of islands\n")
-  })
+  expect run_on(header + "\"x\ny\",Solo,a,10.0.0.0/8,1,no,")
+    == refusal("renumber: networks.csv:2: island \"x\u{fffd}y\" isn't in the list of islands\n")
 }
 
 // Were the cell read as one zone's name, both of Ende's clashes would go unseen.
@@ -137,25 +133,16 @@ test "a zones cell that doesn't list names stops the run" with scenarios {
     Flores,Ende,a,10.0.0.0/24,5,no,{cell}
     Flores,Ende,b,10.0.1.0/24,5,no,{cell}
     """
-  with_networks(rows, () => {
-    result = run_command(usual)
-    expect result.stdout == "" and result.exit_code == 2
-    expect result.stderr.starts_with("renumber: networks.csv:4: zones \"{cell}\" has \"{cell}\", ")
-  })
+  result = run_on(header + rows)
+  expect result.stdout == "" and result.exit_code == 2
+  expect result.stderr.starts_with("renumber: networks.csv:4: zones \"{cell}\" has \"{cell}\", ")
 }
 
 test "a sign between zones isn't a zone that networks can share" with scenarios {
   rows = "Jawa,Solo,a,10.0.0.0/24,5,no,core & atm\nFlores,Ende,a,10.0.0.0/24,5,no,cctv & guest"
-  with_networks(rows, () => {
-    result = run_command(usual)
-    expect result.stdout == "" and result.exit_code == 2
-  })
+  result = run_on(header + rows)
+  expect result.stdout == "" and result.exit_code == 2
 }
-
-const two_islands = "island,travel_cost\nJawa,1000\nBali,3000\n"
-const at_ten = "islands.csv networks.csv --device-cost 10"
-
-fn on_two_islands(rows: Str, scene: fn()) { with_files(two_islands, "{header}{rows}\n", scene) }
 
 const nothing_to_do = """
   No network is to be renumbered.
@@ -167,14 +154,13 @@ const nothing_to_do = """
 
   """
 
-fn with_ubud_in(zone: Str, scene: fn()) {
-  rows = """
+fn bank_with_ubud_in(zone: Str) -> Text {
+  header + """
     Jawa,Bogor,tellers,192.168.1.0/24,5,no,core
     Jawa,Bogor,office,192.168.2.0/24,7,no,core
     Bali,Ubud,tellers,192.168.1.0/24,4,no,{zone}
     Bali,Ubud,office,192.168.3.0/24,6,no,{zone}
     """
-  on_two_islands(rows, scene)
 }
 
 test "a misspelled zone is refused in each row, but only if the zones are listed" with scenarios {
@@ -183,46 +169,40 @@ test "a misspelled zone is refused in each row, but only if the zones are listed
     renumber: networks.csv:5: zones "coer" has "coer", which --zones doesn't list
 
     """
-  with_ubud_in("coer", () => {
-    expect run_command("{at_ten} --zones 'core atm'") == refusal(stderr)
-    expect run_command(at_ten) == CommandResult { stdout: nothing_to_do }
-  })
+  networks = bank_with_ubud_in("coer")
+  expect run_on(networks, "--zones 'core atm'") == refusal(stderr)
+  expect run_on(networks) == CommandResult { stdout: nothing_to_do }
 }
 
 test "--zones is read like a cell, and may list a zone that no network has" with scenarios {
   list = each("CORE, atm", "atm|core;core", "atm\u{a0}co\u{200b}re")
   stdout = """
-    Jawa: one trip at Rp 1,000, 5 devices at Rp 50
+    Jawa: one trip at Rp 500, 5 devices at Rp 500
       Renumber Bogor / tellers (192.168.1.0/24), 5 devices
         clashes with Ubud / tellers (192.168.1.0/24) on Bali, which stays
 
-    Travel: Rp 1,000 for 1 trip
-    Effort: Rp 50 for 5 devices in 1 network
-    Total:  Rp 1,050
+    Travel: Rp 500 for 1 trip
+    Effort: Rp 500 for 5 devices in 1 network
+    Total:  Rp 1,000
     No plan costs less.
 
     """
-  with_ubud_in("Core", () => {
-    expect run_command("{at_ten} --zones '{list}'") == CommandResult { stdout }
-  })
+  expect run_on(bank_with_ubud_in("Core"), "--zones '{list}'") == CommandResult { stdout }
 }
 
 test "--zones is refused if it has a word that a cell couldn't" with scenarios {
   word = each("all", "core/atm", "&")
-  with_ubud_in("core", () => {
-    expect run_command("{at_ten} --zones 'core {word}'") == refusal(
-      "renumber: --zones \"core {word}\" has \"{word}\", which isn't a zone's name; write words "
-        + "such as \"core back-office\"\n"
-    )
-  })
+  expect run_on(bank_with_ubud_in("core"), "--zones 'core {word}'") == refusal(
+    "renumber: --zones \"core {word}\" has \"{word}\", which isn't a zone's name; write words "
+      + "such as \"core back-office\"\n"
+  )
 }
 
 test "--zones is refused if it has no zone, even where no network has one" with scenarios {
   list = each("", " ", "-", ",")
-  with_ubud_in(each("core", ""), () => {
-    expect run_command("{at_ten} --zones '{list}'")
-      == refusal("renumber: --zones \"{list}\" has no zone\n")
-  })
+  networks = bank_with_ubud_in(each("core", ""))
+  expect run_on(networks, "--zones '{list}'")
+    == refusal("renumber: --zones \"{list}\" has no zone\n")
 }
 
 const no_zones_column = "renumber: warning: networks.csv has no zones column, so every network "
@@ -236,57 +216,50 @@ test "a misnamed zones column gets one warning, and a blank one gets none" with 
   )
   networks = """
     island,branch,network,range,devices,fixed,{heading}
-    Jawa,Bogor,cameras,192.168.1.0/24,8,no,{cameras}
+    Jawa,Bogor,cameras,192.168.1.0/24,7,no,{cameras}
     Bali,Ubud,tellers,192.168.1.0/24,4,no,{tellers}
     """
   stdout = """
-    Jawa: one trip at Rp 1,000, 8 devices at Rp 80
-      Renumber Bogor / cameras (192.168.1.0/24), 8 devices
+    Jawa: one trip at Rp 500, 7 devices at Rp 700
+      Renumber Bogor / cameras (192.168.1.0/24), 7 devices
         clashes with Ubud / tellers (192.168.1.0/24) on Bali, which stays
 
-    Travel: Rp 1,000 for 1 trip
-    Effort: Rp 80 for 8 devices in 1 network
-    Total:  Rp 1,080
+    Travel: Rp 500 for 1 trip
+    Effort: Rp 700 for 7 devices in 1 network
+    Total:  Rp 1,200
     No plan costs less.
 
     """
-  with_files(two_islands, networks, () => {
-    expect run_command(at_ten) == CommandResult { stdout, stderr }
-    expect run_command("{at_ten} --zones atm") == CommandResult { stdout, stderr }
-  })
+  expect run_on(networks) == CommandResult { stdout, stderr }
+  expect run_on(networks, "--zones atm") == CommandResult { stdout, stderr }
 }
 
 test "a file with no rows is refused with no warning of its missing zones column" with scenarios {
-  with_files(two_islands, "island,branch,network,range,devices,fixed\n", () => {
-    expect run_command(at_ten) == refusal("renumber: networks.csv has no networks\n")
-  })
+  expect run_on("island,branch,network,range,devices,fixed\n")
+    == refusal("renumber: networks.csv has no networks\n")
 }
 
 test "a range that isn't private is accepted, with a warning" with scenarios {
   rows = "Jawa,Bogor,tellers,192.168.1.0/24,5,no,\nBali,Ubud,tellers,192.186.1.0/24,4,no,"
   stderr = "renumber: warning: networks.csv:3: 192.186.1.0/24 isn't a private range\n"
-  on_two_islands(rows, () => {
-    expect run_command(at_ten) == CommandResult { stdout: nothing_to_do, stderr }
-  })
+  expect run_on(header + rows) == CommandResult { stdout: nothing_to_do, stderr }
 }
 
 test "so is one that's only partly private, and it still clashes" with scenarios {
   rows = "Jawa,Jakarta,data center,172.0.0.0/11,400,yes,\nBali,Ubud,tellers,172.16.1.0/24,4,no,"
   stdout = """
-    Bali: one trip at Rp 3,000, 4 devices at Rp 40
+    Bali: one trip at Rp 900, 4 devices at Rp 400
       Renumber Ubud / tellers (172.16.1.0/24), 4 devices
         clashes with Jakarta / data center (172.0.0.0/11) on Jawa, which is fixed
 
-    Travel: Rp 3,000 for 1 trip
-    Effort: Rp 40 for 4 devices in 1 network
-    Total:  Rp 3,040
+    Travel: Rp 900 for 1 trip
+    Effort: Rp 400 for 4 devices in 1 network
+    Total:  Rp 1,300
     No plan costs less.
 
     """
   stderr = "renumber: warning: networks.csv:2: 172.0.0.0/11 isn't a private range\n"
-  on_two_islands(rows, () => {
-    expect run_command(at_ten) == CommandResult { stdout, stderr }
-  })
+  expect run_on(header + rows) == CommandResult { stdout, stderr }
 }
 
 test "each row with such a range is warned of by its line, even one that changes" with scenarios {
@@ -301,41 +274,35 @@ test "each row with such a range is warned of by its line, even one that changes
     renumber: warning: networks.csv:5: 11.0.0.0/8 isn't a private range
 
     """
-  on_two_islands(rows, () => { expect run_command(at_ten).stderr == stderr })
+  expect run_on(header + rows).stderr == stderr
 }
 
 test "a file that's refused gets no warnings" with scenarios {
-  on_two_islands("Jawa,Bogor,a,11.0.0.0/8,1,no,\nBali,Ubud,a,10.0.0.0/8,1,maybe,", () => {
-    expect run_command(at_ten)
-      == refusal("renumber: networks.csv:3: fixed \"maybe\" isn't yes or no\n")
-  })
+  networks = header + "Jawa,Bogor,a,11.0.0.0/8,1,no,\nBali,Ubud,a,10.0.0.0/8,1,maybe,"
+  expect run_on(networks) == refusal("renumber: networks.csv:3: fixed \"maybe\" isn't yes or no\n")
 }
 
-fn with_ubud_tellers_in(zones: Str, scene: fn()) {
-  rows = """
+fn bank_with_ubud_tellers_in(zones: Str) -> Text {
+  header + """
     Jawa,Jakarta,data center,10.0.0.0/16,400,yes,
-    Jawa,Bogor,cameras,192.168.2.0/24,8,no,cctv
+    Jawa,Bogor,cameras,192.168.2.0/24,7,no,cctv
     Jawa,Bogor,tellers,192.168.1.0/24,5,no,core
     Bali,Ubud,tellers,192.168.2.0/25,4,no,{zones}
     Bali,Ubud,cameras,192.168.3.0/24,6,no,cctv
     """
-  on_two_islands(rows, scene)
 }
 
 test "two networks that the data center can't tell apart stay, with a warning" with scenarios {
   stderr = "renumber: warning: Ubud / tellers (192.168.2.0/25) on Bali shares addresses with "
     + "Bogor / cameras (192.168.2.0/24) on Jawa, and both must reach "
     + "Jakarta / data center (10.0.0.0/16) on Jawa\n"
-  with_ubud_tellers_in("core", () => {
-    expect run_command(at_ten) == CommandResult { stdout: nothing_to_do, stderr }
-  })
+  expect run_on(bank_with_ubud_tellers_in("core"))
+    == CommandResult { stdout: nothing_to_do, stderr }
 }
 
 test "a common zone makes the plan part them" with scenarios {
-  with_ubud_tellers_in("core cctv", () => {
-    result = run_command(at_ten)
-    expect result.stdout.contains("Renumber Bogor / cameras") and result.stderr == ""
-  })
+  result = run_on(bank_with_ubud_tellers_in("core cctv"))
+  expect result.stdout.contains("Renumber Bogor / cameras") and result.stderr == ""
 }
 
 test "the network that both must reach may be one that changes" with scenarios {
@@ -346,22 +313,20 @@ test "the network that both must reach may be one that changes" with scenarios {
     Jawa,Jakarta,monitoring,10.0.0.0/25,3,no,core cctv
     """
   stdout = """
-    Jawa: one trip at Rp 1,000, 3 devices at Rp 30
+    Jawa: one trip at Rp 500, 3 devices at Rp 300
       Renumber Jakarta / monitoring (10.0.0.0/25), 3 devices
         clashes with Jakarta / ledger (10.0.0.0/24) on Jawa, which is fixed
 
-    Travel: Rp 1,000 for 1 trip
-    Effort: Rp 30 for 3 devices in 1 network
-    Total:  Rp 1,030
+    Travel: Rp 500 for 1 trip
+    Effort: Rp 300 for 3 devices in 1 network
+    Total:  Rp 800
     No plan costs less.
 
     """
   stderr = "renumber: warning: Ubud / tellers (192.168.2.0/24) on Bali shares addresses with "
     + "Bogor / cameras (192.168.2.0/24) on Jawa, and both must reach "
     + "Jakarta / monitoring (10.0.0.0/25) on Jawa\n"
-  on_two_islands(rows, () => {
-    expect run_command(at_ten) == CommandResult { stdout, stderr }
-  })
+  expect run_on(header + rows) == CommandResult { stdout, stderr }
 }
 
 test "a name can't add a line to a warning" with scenarios {
@@ -371,9 +336,7 @@ test "a name can't add a line to a warning" with scenarios {
     Jawa,Bogor,a,192.168.2.0/24,1,no,cctv
     Bali,Ubud,a,192.168.2.0/24,1,no,core
     """
-  on_two_islands(rows, () => {
-    expect run_command(at_ten).stderr.ends_with("must reach x\u{fffd}y / a (10.0.0.0/8) on Jawa\n")
-  })
+  expect run_on(header + rows).stderr.ends_with("must reach x\u{fffd}y / a (10.0.0.0/8) on Jawa\n")
 }
 
 test "a bad pool stops the run" with scenarios {
@@ -382,44 +345,32 @@ test "a bad pool stops the run" with scenarios {
     ("10.64.0.0/12 10.65.0.0/16", "ranges 10.64.0.0/12 and 10.65.0.0/16 overlap"),
     ("::/8", `range "::/8" overlaps ::ffff:0:0/96, which stands for the IPv4 addresses`),
   )
-  on_two_islands("", () => {
-    expect run_command("{at_ten} --pool '{pool}'") == refusal("renumber: --pool {complaint}\n")
-  })
+  expect run_on(header, "--pool '{pool}'") == refusal("renumber: --pool {complaint}\n")
 }
 
 test "a wildcard mask in the pool is refused" with scenarios {
   rows = "Jawa,Bogor,tellers,192.168.1.0/24,5,no,\nBali,Ubud,tellers,192.168.1.0/24,4,no,"
-  on_two_islands(rows, () => {
-    expect run_command("{at_ten} --pool 10.64.0.0/0.0.255.255") == refusal(
-      "renumber: --pool range \"10.64.0.0/0.0.255.255\" has a wildcard mask, which Python "
-        + "would read as 10.64.0.0/16; write the prefix length you mean\n"
-    )
-  })
+  expect run_on(header + rows, "--pool 10.64.0.0/0.0.255.255") == refusal(
+    "renumber: --pool range \"10.64.0.0/0.0.255.255\" has a wildcard mask, which Python "
+      + "would read as 10.64.0.0/16; write the prefix length you mean\n"
+  )
 }
 
 test "a pool range that isn't private gets a warning, unless a file is refused" with scenarios {
-  command = "{at_ten} --pool '10.64.0.0/16 11.0.0.0/255.255.0.0 2001:db8::/32'"
+  options = "--pool '10.64.0.0/16 11.0.0.0/255.255.0.0 2001:db8::/32'"
   stderr = "renumber: warning: --pool: 11.0.0.0/16 isn't a private range\n"
-  on_two_islands("Bali,Ubud,a,10.0.0.0/8,1,no,", () => {
-    expect run_command(command) == CommandResult { stdout: nothing_to_do, stderr }
-    scenarios.write_file("networks.csv", "{header}Bali,Ubud,a,10.0.0.0/8,1,maybe,")
-    expect run_command(command)
-      == refusal("renumber: networks.csv:2: fixed \"maybe\" isn't yes or no\n")
-  })
-}
-
-fn with_new_prefixes(rows: Str, scene: fn()) {
-  with_files(two_islands, "{header.trim()},new_prefix\n{rows}\n", scene)
+  expect run_on(header + "Bali,Ubud,a,10.0.0.0/8,1,no,", options)
+    == CommandResult { stdout: nothing_to_do, stderr }
+  expect run_on(header + "Bali,Ubud,a,10.0.0.0/8,1,maybe,", options)
+    == refusal("renumber: networks.csv:2: fixed \"maybe\" isn't yes or no\n")
 }
 
 test "new_prefix is checked even in a row that stays, but only with a pool" with scenarios {
   rows = "Jawa,Bogor,tellers,192.168.1.0/24,5,no,,\nBali,Ubud,tellers,192.168.1.0/24,63,no,,26"
-  with_new_prefixes(rows, () => {
-    expect run_command("{at_ten} --pool 10.64.0.0/16")
-      == refusal("renumber: networks.csv:3: new_prefix \"26\" is too small for 63 devices\n")
-    without = run_command(at_ten)
-    expect without.exit_code == 0 and without.stderr == ""
-  })
+  expect run_on(new_prefix_header + rows, "--pool 10.64.0.0/16")
+    == refusal("renumber: networks.csv:3: new_prefix \"26\" is too small for 63 devices\n")
+  without = run_on(new_prefix_header + rows)
+  expect without.exit_code == 0 and without.stderr == ""
 }
 
 test "the largest new ranges are served first, and equal ones in the report's order"
@@ -433,7 +384,7 @@ test "the largest new ranges are served first, and equal ones in the report's or
     Bali,Kuta,office,192.168.6.0/23,30,no,
     """
   stdout = """
-    Jawa: one trip at Rp 1,000, 13 devices at Rp 130
+    Jawa: one trip at Rp 500, 13 devices at Rp 1,300
       Renumber Bogor / atm (192.168.3.0/26), 2 devices
         clashes with Jakarta / data center (192.168.0.0/16) on Jawa, which is fixed
         new range 10.64.5.0/26
@@ -444,7 +395,7 @@ test "the largest new ranges are served first, and equal ones in the report's or
         clashes with Jakarta / data center (192.168.0.0/16) on Jawa, which is fixed
         new range 10.64.3.0/24
 
-    Bali: one trip at Rp 3,000, 34 devices at Rp 340
+    Bali: one trip at Rp 900, 34 devices at Rp 3,400
       Renumber Kuta / office (192.168.6.0/23), 30 devices
         clashes with Jakarta / data center (192.168.0.0/16) on Jawa, which is fixed
         new range 10.64.0.0/23
@@ -452,15 +403,13 @@ test "the largest new ranges are served first, and equal ones in the report's or
         clashes with Jakarta / data center (192.168.0.0/16) on Jawa, which is fixed
         new range 10.64.4.0/24
 
-    Travel: Rp 4,000 for 2 trips
-    Effort: Rp 470 for 47 devices in 5 networks
-    Total:  Rp 4,470
+    Travel: Rp 1,400 for 2 trips
+    Effort: Rp 4,700 for 47 devices in 5 networks
+    Total:  Rp 6,100
     No plan costs less.
 
     """
-  on_two_islands(rows, () => {
-    expect run_command("{at_ten} --pool 10.64.0.0/16") == CommandResult { stdout }
-  })
+  expect run_on(header + rows, "--pool 10.64.0.0/16") == CommandResult { stdout }
 }
 
 test "every range in the sheet is taken, whatever its zones, and even if it changes"
@@ -473,7 +422,7 @@ test "every range in the sheet is taken, whatever its zones, and even if it chan
     Jawa,Bogor,cameras,192.168.1.0/24,2,no,cctv
     """
   stdout = """
-    Jawa: one trip at Rp 1,000, 7 devices at Rp 70
+    Jawa: one trip at Rp 500, 7 devices at Rp 700
       Renumber Bogor / tellers (10.0.0.0/23), 5 devices
         clashes with Ubud / tellers (10.0.0.0/24) on Bali, which stays
         new range 10.0.4.0/23
@@ -481,15 +430,13 @@ test "every range in the sheet is taken, whatever its zones, and even if it chan
         clashes with Kuta / cameras (192.168.1.0/24) on Bali, which stays
         new range 10.0.3.0/24
 
-    Travel: Rp 1,000 for 1 trip
-    Effort: Rp 70 for 7 devices in 2 networks
-    Total:  Rp 1,070
+    Travel: Rp 500 for 1 trip
+    Effort: Rp 700 for 7 devices in 2 networks
+    Total:  Rp 1,200
     No plan costs less.
 
     """
-  on_two_islands(rows, () => {
-    expect run_command("{at_ten} --pool 10.0.0.0/255.255.248.0") == CommandResult { stdout }
-  })
+  expect run_on(header + rows, "--pool 10.0.0.0/255.255.248.0") == CommandResult { stdout }
 }
 
 test "new_prefix sets the size, and the pool's ranges are tried as they're listed" with scenarios {
@@ -501,7 +448,7 @@ test "new_prefix sets the size, and the pool's ranges are tried as they're liste
     Jawa,Tegal,atm,10.0.3.0/28,3,no,,
     """
   stdout = """
-    Jawa: one trip at Rp 1,000, 92 devices at Rp 920
+    Jawa: one trip at Rp 500, 92 devices at Rp 9,200
       Renumber Bogor / tellers (10.0.0.0/16), 62 devices
         clashes with Jakarta / data center (10.0.0.0/16) on Jawa, which is fixed
         new range 172.20.0.0/26
@@ -515,15 +462,14 @@ test "new_prefix sets the size, and the pool's ranges are tried as they're liste
         clashes with Jakarta / data center (10.0.0.0/16) on Jawa, which is fixed
         new range 172.20.0.64/28
 
-    Travel: Rp 1,000 for 1 trip
-    Effort: Rp 920 for 92 devices in 4 networks
-    Total:  Rp 1,920
+    Travel: Rp 500 for 1 trip
+    Effort: Rp 9,200 for 92 devices in 4 networks
+    Total:  Rp 9,700
     No plan costs less.
 
     """
-  with_new_prefixes(rows, () => {
-    expect run_command("{at_ten} --pool '172.20.0.0/25, 10.64.0.0/24'") == CommandResult { stdout }
-  })
+  expect run_on(new_prefix_header + rows, "--pool '172.20.0.0/25, 10.64.0.0/24'")
+    == CommandResult { stdout }
 }
 
 test "networks that find no room are counted, with the exit code 4, and the rest are served"
@@ -536,7 +482,7 @@ test "networks that find no room are counted, with the exit code 4, and the rest
     Jawa,Bogor,tellers,10.0.4.0/25,5,no,
     """
   stdout = """
-    Jawa: one trip at Rp 1,000, 20 devices at Rp 200
+    Jawa: one trip at Rp 500, 20 devices at Rp 2,000
       Renumber Bogor / office (10.0.0.0/23), 9 devices
         clashes with Jakarta / data center (10.0.0.0/16) on Jawa, which is fixed
         no room in the pool for a /23
@@ -547,22 +493,20 @@ test "networks that find no room are counted, with the exit code 4, and the rest
         clashes with Jakarta / data center (10.0.0.0/16) on Jawa, which is fixed
         new range 10.64.0.128/25
 
-    Bali: one trip at Rp 3,000, 4 devices at Rp 40
+    Bali: one trip at Rp 900, 4 devices at Rp 400
       Renumber Kuta / tellers (10.0.2.0/25), 4 devices
         clashes with Jakarta / data center (10.0.0.0/16) on Jawa, which is fixed
         no room in the pool for a /25
 
     NO ROOM: 2 networks got no new range
 
-    Travel: Rp 4,000 for 2 trips
-    Effort: Rp 240 for 24 devices in 4 networks
-    Total:  Rp 4,240
+    Travel: Rp 1,400 for 2 trips
+    Effort: Rp 2,400 for 24 devices in 4 networks
+    Total:  Rp 3,800
     No plan costs less.
 
     """
-  on_two_islands(rows, () => {
-    expect run_command("{at_ten} --pool 10.64.0.0/24") == CommandResult { exit_code: 4, stdout }
-  })
+  expect run_on(header + rows, "--pool 10.64.0.0/24") == CommandResult { exit_code: 4, stdout }
 }
 
 test "NO ROOM comes after UNRESOLVED, whose exit code wins" with scenarios {
@@ -574,7 +518,7 @@ test "NO ROOM comes after UNRESOLVED, whose exit code wins" with scenarios {
     Bali,Ubud,office,fd00:1::/64,6,no,
     """
   stdout = """
-    Jawa: one trip at Rp 1,000, 12 devices at Rp 120
+    Jawa: one trip at Rp 500, 12 devices at Rp 1,200
       Renumber Bogor / tellers (10.0.0.128/25), 5 devices
         clashes with Jakarta / atm (10.0.0.0/24) on Jawa, which is fixed
         new range 11.0.0.0/25
@@ -587,17 +531,15 @@ test "NO ROOM comes after UNRESOLVED, whose exit code wins" with scenarios {
 
     NO ROOM: 1 network got no new range
 
-    Travel: Rp 1,000 for 1 trip
-    Effort: Rp 120 for 12 devices in 2 networks
-    Total:  Rp 1,120
+    Travel: Rp 500 for 1 trip
+    Effort: Rp 1,200 for 12 devices in 2 networks
+    Total:  Rp 1,700
     No plan costs less.
 
     """
   stderr = "renumber: warning: --pool: 11.0.0.0/16 isn't a private range\n"
-  on_two_islands(rows, () => {
-    expect run_command("{at_ten} --pool 11.0.0.0/16")
-      == CommandResult { exit_code: 1, stdout, stderr }
-  })
+  expect run_on(header + rows, "--pool 11.0.0.0/16")
+    == CommandResult { exit_code: 1, stdout, stderr }
 }
 
 test "each family draws on its own ranges, and a mapped range takes IPv4 addresses" with scenarios {
@@ -609,7 +551,7 @@ test "each family draws on its own ranges, and a mapped range takes IPv4 address
     Bali,Kuta,atm,::ffff:10.64.0.0/120,2,no,
     """
   stdout = """
-    Jawa: one trip at Rp 1,000, 12 devices at Rp 120
+    Jawa: one trip at Rp 500, 12 devices at Rp 1,200
       Renumber Bogor / office (fd00:1::/64), 7 devices
         clashes with Ubud / office (fd00:1::/64) on Bali, which stays
         new range fd00:1:0:1::/64
@@ -617,15 +559,13 @@ test "each family draws on its own ranges, and a mapped range takes IPv4 address
         clashes with Ubud / tellers (192.168.1.0/24) on Bali, which stays
         new range 10.64.1.0/24
 
-    Travel: Rp 1,000 for 1 trip
-    Effort: Rp 120 for 12 devices in 2 networks
-    Total:  Rp 1,120
+    Travel: Rp 500 for 1 trip
+    Effort: Rp 1,200 for 12 devices in 2 networks
+    Total:  Rp 1,700
     No plan costs less.
 
     """
-  on_two_islands(rows, () => {
-    expect run_command("{at_ten} --pool 'fd00:1::/48 10.64.0.0/16'") == CommandResult { stdout }
-  })
+  expect run_on(header + rows, "--pool 'fd00:1::/48 10.64.0.0/16'") == CommandResult { stdout }
 }
 
 test "each IPv4 change that keeps a /16 or larger gets a warning, with room or without"
@@ -646,12 +586,10 @@ test "each IPv4 change that keeps a /16 or larger gets a warning, with room or w
     renumber: warning: Ubud / no room (10.2.0.0/15) on Bali asks for a /15 for 1 device; {advice}
 
     """
-  with_new_prefixes(rows, () => {
-    expect run_command("{at_ten} --pool 172.20.0.0/16").stderr == stderr
-    expect run_command(at_ten).stderr == ""
-    roomy = run_command("{at_ten} --pool '172.16.0.0/12 fc00::/8'")
-    expect roomy.exit_code == 0 and roomy.stderr == stderr
-  })
+  expect run_on(new_prefix_header + rows, "--pool 172.20.0.0/16").stderr == stderr
+  expect run_on(new_prefix_header + rows).stderr == ""
+  roomy = run_on(new_prefix_header + rows, "--pool '172.16.0.0/12 fc00::/8'")
+  expect roomy.exit_code == 0 and roomy.stderr == stderr
 }
 
 const crew_header = "island,branch,network,range,devices,new_range,clashes_with\n"
@@ -663,9 +601,7 @@ test "--csv prints a sheet in place of the report" with scenarios {
   stdout = crew_sheet(
     "Jawa,Bogor,tellers,192.168.1.0/24,5,10.64.0.0/24,Ubud / tellers (192.168.1.0/24) on Bali"
   )
-  on_two_islands(rows, () => {
-    expect run_command("{at_ten} --csv --pool 10.64.0.0/16") == CommandResult { stdout }
-  })
+  expect run_on(header + rows, "--csv --pool 10.64.0.0/16") == CommandResult { stdout }
 }
 
 test "its rows are in the report's order, with plain digits, and no new range without a pool"
@@ -684,9 +620,7 @@ test "its rows are in the report's order, with plain digits, and no new range wi
     Jawa,Solo,office,192.168.8.0/21,1200,,Jakarta / data center (192.168.0.0/16) on Jawa
     Bali,Ubud,tellers,192.168.1.0/24,4,,Jakarta / data center (192.168.0.0/16) on Jawa
     """
-  on_two_islands(rows, () => {
-    expect run_command("{at_ten} --csv") == CommandResult { stdout: crew_sheet(changes) }
-  })
+  expect run_on(header + rows, "--csv") == CommandResult { stdout: crew_sheet(changes) }
 }
 
 test "just the cells with a comma or a double quote are quoted" with scenarios {
@@ -698,9 +632,8 @@ test "just the cells with a comma or a double quote are quoted" with scenarios {
     `"Jawa, Barat",Bogor; Kota,"the ""old"" lan",192.168.1.0/24,5,,`
       + `"Ubud, Raya / tellers (192.168.1.0/24) on Bali"`
   )
-  with_files("island,travel_cost\n\"Jawa, Barat\",1000\nBali,3000\n", "{header}{rows}\n", () => {
-    expect run_command("{at_ten} --csv") == CommandResult { stdout }
-  })
+  islands = "island,travel_cost\n\"Jawa, Barat\",1000\nBali,3000\n"
+  expect run_on(header + rows, "--csv", islands: islands) == CommandResult { stdout }
 }
 
 test "a name can't add a row, and an IPv6 scope can't add a cell" with scenarios {
@@ -708,9 +641,7 @@ test "a name can't add a row, and an IPv6 scope can't add a cell" with scenarios
   stdout = crew_sheet(
     "Jawa,x\u{fffd}y\u{fffd},lan,\"fe80::%c,d/64\",1,,a\u{fffd}\u{fffd}b / lan (fe80::/64) on Bali"
   )
-  on_two_islands(rows, () => {
-    expect run_command("{at_ten} --csv") == CommandResult { stdout }
-  })
+  expect run_on(header + rows, "--csv") == CommandResult { stdout }
 }
 
 test "a row says where the pool had no room, and the exit code is still 4" with scenarios {
@@ -725,35 +656,29 @@ test "a row says where the pool had no room, and the exit code is still 4" with 
     Jawa,Solo,office,192.168.6.0/23,30,no room,Jakarta / data center (192.168.0.0/16) on Jawa
     Bali,Ubud,tellers,192.168.1.0/25,4,10.64.0.0/25,Jakarta / data center (192.168.0.0/16) on Jawa
     """
-  with_new_prefixes(rows, () => {
-    expect run_command("{at_ten} --csv --pool 10.64.0.0/24")
-      == CommandResult { exit_code: 4, stdout: crew_sheet(changes) }
-  })
+  expect run_on(new_prefix_header + rows, "--csv --pool 10.64.0.0/24")
+    == CommandResult { exit_code: 4, stdout: crew_sheet(changes) }
 }
 
 test "with nothing to renumber there's just the header, and warnings stay off it" with scenarios {
   rows = "Bali,Ubud,tellers,192.168.1.0/24,4,no,\nJawa,Bogor,tellers,192.186.1.0/24,5,no,"
   stderr = "renumber: warning: networks.csv:3: 192.186.1.0/24 isn't a private range\n"
-  on_two_islands(rows, () => {
-    expect run_command("{at_ten} --csv") == CommandResult { stdout: crew_header, stderr }
-  })
+  expect run_on(header + rows, "--csv") == CommandResult { stdout: crew_header, stderr }
 }
 
 test "bad input doesn't even get the header" with scenarios {
   rows = "Bali,Ubud,tellers,192.168.1.0/0.0.0.255,4,no,\nJawa,Bogor,tellers,192.168.1.0/24,5,no,"
-  on_two_islands(rows, () => {
-    expect run_command("{at_ten} --csv") == refusal(
-      "renumber: networks.csv:2: range \"192.168.1.0/0.0.0.255\" has a wildcard mask, which "
-        + "Python would read as 192.168.1.0/24; write the prefix length you mean\n"
-    )
-  })
+  expect run_on(header + rows, "--csv") == refusal(
+    "renumber: networks.csv:2: range \"192.168.1.0/0.0.0.255\" has a wildcard mask, which "
+      + "Python would read as 192.168.1.0/24; write the prefix length you mean\n"
+  )
 }
 
 test "ranges are spelled as in the report, and a blank new_prefix is never refused" with scenarios {
   rows = """
     Bali,Ubud,tellers,fd00:1::/64,4,no,,
     Jawa,Bogor,tellers,FD00:0001:0:0::/64,5,no,,
-    Bali,Kuta,atm,10.1.0.0/24,3,no,,
+    Bali,Kuta,atm,10.1.0.0/24,50,no,,
     Jawa,Solo,atm,10.1.0.0/29,40,no,,
     """
   changes = """
@@ -761,10 +686,8 @@ test "ranges are spelled as in the report, and a blank new_prefix is never refus
     Jawa,Solo,atm,10.1.0.0/29,40,10.64.0.0/29,Kuta / atm (10.1.0.0/24) on Bali
     """
   stderr = "renumber: warning: networks.csv:5: 10.1.0.0/29 is too small for 40 devices\n"
-  with_new_prefixes(rows, () => {
-    expect run_command("{at_ten} --csv --pool '10.64.0.0/16 fd00:2::/48'")
-      == CommandResult { stdout: crew_sheet(changes), stderr }
-  })
+  expect run_on(new_prefix_header + rows, "--csv --pool '10.64.0.0/16 fd00:2::/48'")
+    == CommandResult { stdout: crew_sheet(changes), stderr }
 }
 
 test "with --csv, each clash between fixed networks goes to standard error, after the warnings"
@@ -786,13 +709,9 @@ test "with --csv, each clash between fixed networks goes to standard error, afte
     renumber:   {jakarta} clashes with x\u{fffd}y / atm (10.0.0.128/25) on Bali
 
     """
-  on_two_islands(rows, () => {
-    expect run_command("{at_ten} --csv --pool 11.0.0.0/24")
-      == CommandResult { exit_code: 1, stdout, stderr }
-  })
+  expect run_on(header + rows, "--csv --pool 11.0.0.0/24")
+    == CommandResult { exit_code: 1, stdout, stderr }
 }
-
-const jawa_and_bali = "island,travel_cost\nJawa,500\nBali,900\n"
 
 fn joined_at(file: Str, line: Int) -> CommandResult {
   refusal("renumber: {file}:{line}: a quote joins this row to the ones below it\n")
@@ -806,9 +725,7 @@ test "ditto marks in three columns don't hide a network" with scenarios {
     Bali,Ubud,tellers,10.0.1.0/24,5,no,core,",","
 
     """
-  with_files(jawa_and_bali, networks, () => {
-    expect run_command(usual) == joined_at("networks.csv", 3)
-  })
+  expect run_on(networks) == joined_at("networks.csv", 3)
 }
 
 test "nor do two stray quotes, where a note has a comma" with scenarios {
@@ -819,9 +736,7 @@ test "nor do two stray quotes, where a note has a comma" with scenarios {
     Bali,Ubud,tellers,10.0.1.0/24,5,no,core,rack 19"
 
     """
-  with_files(jawa_and_bali, networks, () => {
-    expect run_command(usual) == joined_at("networks.csv", 3)
-  })
+  expect run_on(networks) == joined_at("networks.csv", 3)
 }
 
 const bogor_changes = """
@@ -837,7 +752,7 @@ const bogor_changes = """
   """
 
 test "the middle heading of the islands' file may have two lines" with scenarios {
-  islands_file = """
+  islands = """
     island,travel_cost,"ferry
     port",province,notes
     Jawa,500,a,b,c
@@ -851,9 +766,7 @@ test "the middle heading of the islands' file may have two lines" with scenarios
     Bali,Ubud,tellers,10.0.1.0/24,5,no,core,
 
     """
-  with_files(islands_file, networks, () => {
-    expect run_command(usual) == CommandResult { stdout: bogor_changes }
-  })
+  expect run_on(networks, islands: islands) == CommandResult { stdout: bogor_changes }
 }
 
 const header_of_fifteen =
@@ -865,18 +778,14 @@ test "so may the eighth of a networks' file's fifteen" with scenarios {
     Bali,Ubud,tellers,10.0.1.0/24,5,no,core,RB750,,,,,,,
 
     """
-  with_files(jawa_and_bali, header_of_fifteen + rows, () => {
-    expect run_command(usual) == CommandResult { stdout: bogor_changes }
-  })
+  expect run_on(header_of_fifteen + rows) == CommandResult { stdout: bogor_changes }
 }
 
 test "a range that's too small for its devices is accepted, with a warning" with scenarios {
   rows =
     "Jawa,Jakarta,data center,10.0.0.0/26,400,yes,core\nBali,Ubud,tellers,10.0.4.0/24,9,no,core"
   stderr = "renumber: warning: networks.csv:2: 10.0.0.0/26 is too small for 400 devices\n"
-  with_files(jawa_and_bali, "{header}{rows}\n", () => {
-    expect run_command(usual) == CommandResult { stdout: nothing_to_do, stderr }
-  })
+  expect run_on(header + rows) == CommandResult { stdout: nothing_to_do, stderr }
 }
 
 test "one device too many gets that warning, with a pool and --csv too" with scenarios {
@@ -890,9 +799,7 @@ test "one device too many gets that warning, with a pool and --csv too" with sce
     "Jawa,Bogor,tellers,10.0.1.0/24,255,10.64.0.0/24,Ubud / tellers (10.0.1.0/24) on Bali"
   )
   stderr = "renumber: warning: networks.csv:3: 10.0.1.0/24 is too small for 255 devices\n"
-  with_files(jawa_and_bali, networks, () => {
-    expect run_command("{usual} --pool 10.64.0.0/12 --csv") == CommandResult { stdout, stderr }
-  })
+  expect run_on(networks, "--pool 10.64.0.0/12 --csv") == CommandResult { stdout, stderr }
 }
 
 // Each range as it's written and as it's printed, and the most devices that it holds.
@@ -929,20 +836,17 @@ test "just the rows that can't hold their devices are warned of, in order, whate
 
   options =
     ["--csv", "--pool 11.0.0.0/8", "--zones lone", "--search 0"].filter(_ => rng.chance(0.5))
-  with_new_prefixes(rows, () => {
-    stderr = run_command("{at_ten} {options.join(" ")}").stderr
-    (before, after) = stderr.cut_text("renumber: warning: only one network is in the zone")
-    expect before == not_private + too_small
-    expect after is some(rest) and not rest.contains("is too small")
-  })
+  stderr = run_on(new_prefix_header + rows, options.join(" ")).stderr
+  (before, after) = stderr.cut_text("renumber: warning: only one network is in the zone")
+  expect before == not_private + too_small
+  expect after is some(rest) and not rest.contains("is too small")
 }
 
 test "a file with no networks is refused, even if empty rows follow its header" with scenarios {
-  with_files(jawa_and_bali, each(header, header_of_fifteen) + each("", ",,,,,,\n\n"), () => {
-    for options in ["", "--csv", "--pool 11.0.0.0/8"] {
-      expect run_command("{usual} {options}") == refusal("renumber: networks.csv has no networks\n")
-    }
-  })
+  networks = each(header, header_of_fifteen) + each("", ",,,,,,\n\n")
+  for options in ["", "--csv", "--pool 11.0.0.0/8"] {
+    expect run_on(networks, options) == refusal("renumber: networks.csv has no networks\n")
+  }
 }
 
 test "if it has other mistakes, it gets just those" with scenarios {
@@ -950,24 +854,19 @@ test "if it has other mistakes, it gets just those" with scenarios {
     ("island,branch,network,range,devices\n", "1: the header lacks fixed"),
     ("island,branch,network,range,devices,fixed\nJawa,,,,,\n", "2: branch is blank"),
   )
-  with_files(jawa_and_bali, networks, () => {
-    expect run_command(usual) == refusal("renumber: networks.csv:{mistake}\n")
-  })
+  expect run_on(networks) == refusal("renumber: networks.csv:{mistake}\n")
 }
 
 test "a plan that costs nothing is the cheapest, even with no search" with scenarios {
   rows = "Jawa,Bogor,tellers,10.0.1.0/24,5,no,core\nBali,Ubud,tellers,10.0.2.0/24,5,no,core\n"
-  with_files(jawa_and_bali, header + rows, () => {
-    expect run_command("{usual} --search 0") == CommandResult { stdout: nothing_to_do }
-  })
+  expect run_on(header + rows, "--search 0") == CommandResult { stdout: nothing_to_do }
 }
 
 test "so is one whose work is all free" with scenarios {
   rows = "Jawa,Bogor,tellers,10.0.1.0/24,0,no,\nBali,Ubud,tellers,10.0.1.0/24,5,no,\n"
-  with_files("island,travel_cost\nJawa,0\nBali,900\n", header + rows, () => {
-    expect run_command("{usual} --search 0").stdout
-      .ends_with("in 1 network\nTotal:  Rp 0\nNo plan costs less.\n")
-  })
+  islands = "island,travel_cost\nJawa,0\nBali,900\n"
+  expect run_on(header + rows, "--search 0", islands: islands).stdout
+    .ends_with("in 1 network\nTotal:  Rp 0\nNo plan costs less.\n")
 }
 
 test "a row that stops short at a stray quote doesn't hide the network below it" with scenarios {
@@ -977,16 +876,13 @@ test "a row that stops short at a stray quote doesn't hide the network below it"
     Bali,Ubud,tellers,10.0.1.0/24,5,no,core,rack 19",Budi
 
     """
-  with_files(jawa_and_bali, networks, () => {
-    expect run_command(usual) == joined_at("networks.csv", 2)
-  })
+  expect run_on(networks) == joined_at("networks.csv", 2)
 }
 
 test "a stray quote in the header of the islands' file doesn't hide an island" with scenarios {
-  islands_file = "island,travel_cost,\"notes\nJawa\",500,by bus\nBali,900,by ferry\n"
-  with_files(islands_file, header + "Bali,Ubud,tellers,10.0.1.0/24,5,no,\n", () => {
-    expect run_command(usual) == joined_at("islands.csv", 1)
-  })
+  islands = "island,travel_cost,\"notes\nJawa\",500,by bus\nBali,900,by ferry\n"
+  expect run_on(header + "Bali,Ubud,tellers,10.0.1.0/24,5,no,\n", islands: islands)
+    == joined_at("islands.csv", 1)
 }
 
 test "one run reports every bad row, in the file's order" with scenarios {
@@ -1002,7 +898,7 @@ test "one run reports every bad row, in the file's order" with scenarios {
     renumber: networks.csv:5: island "Lombok" isn't in the list of islands
 
     """
-  with_files(jawa_and_bali, header + rows, () => { expect run_command(usual) == refusal(stderr) })
+  expect run_on(header + rows) == refusal(stderr)
 }
 
 test "warnings are about the networks' file, then the pool, and then the plan" with scenarios {
@@ -1037,9 +933,7 @@ test "warnings are about the networks' file, then the pool, and then the plan" w
       + "the column new_prefix can give it a smaller range",
   ]
   stderr = messages.map(message => "renumber: warning: {message}\n").join("")
-  with_files(jawa_and_bali, header + rows, () => {
-    expect run_command("{usual} --pool 11.0.0.0/16") == CommandResult { stdout, stderr }
-  })
+  expect run_on(header + rows, "--pool 11.0.0.0/16") == CommandResult { stdout, stderr }
 }
 
 test "costs that can't be added are refused after the warnings about the input" with scenarios {
@@ -1050,9 +944,7 @@ test "costs that can't be added are refused after the warnings about the input" 
 
     """
   command = "islands.csv networks.csv --device-cost {Int.max_value()} --pool 12.0.0.0/8"
-  with_networks("Jawa,Solo,lan,11.0.0.0/24,2,no,", () => {
-    expect run_command(command) == refusal(stderr)
-  })
+  expect run_on(header + "Jawa,Solo,lan,11.0.0.0/24,2,no,", command: command) == refusal(stderr)
 }
 
 test "a clash between fixed networks has no row in the crews' sheet, and the exit code is 1"
@@ -1069,13 +961,11 @@ test "a clash between fixed networks has no row in the crews' sheet, and the exi
     renumber:   {jakarta} clashes with Kuta / atm (10.0.0.0/25) on Bali
 
     """
-  with_files(jawa_and_bali, header + rows, () => {
-    expect run_command("{usual} --csv") == CommandResult { exit_code: 1, stdout, stderr }
-  })
+  expect run_on(header + rows, "--csv") == CommandResult { exit_code: 1, stdout, stderr }
 }
 
 test "both files are read as a spreadsheet saves them" with scenarios {
-  islands_file = "\u{feff}Island;Travel_Cost\r\nJawa;500\r\nBali;900\r\n"
+  islands = "\u{feff}Island;Travel_Cost\r\nJawa;500\r\nBali;900\r\n"
   networks = "\u{feff}No;Island;Branch;Network;Range;Devices;Fixed;Zones;Notes\r\n"
     + "1;BALI;Ubud;tellers;10.0.1.0/24;4;No;core, atm;rack 1, shelf 2\r\n"
     + ";;;;;;;;\r\n"
@@ -1091,9 +981,7 @@ test "both files are read as a spreadsheet saves them" with scenarios {
     No plan costs less.
 
     """
-  with_files(islands_file, networks, () => {
-    expect run_command(usual) == CommandResult { stdout }
-  })
+  expect run_on(networks, islands: islands) == CommandResult { stdout }
 }
 
 test "a new range never spans two of the pool's ranges, even if they touch" with scenarios {
@@ -1112,10 +1000,8 @@ test "a new range never spans two of the pool's ranges, even if they touch" with
     No plan costs less.
 
     """
-  with_files(jawa_and_bali, header + rows, () => {
-    expect run_command("{usual} --pool '10.64.0.0/25 10.64.0.128/25'")
-      == CommandResult { exit_code: 4, stdout }
-  })
+  expect run_on(header + rows, "--pool '10.64.0.0/25 10.64.0.128/25'")
+    == CommandResult { exit_code: 4, stdout }
 }
 
 test "two networks of one branch clash, and one with no devices still takes a trip" with scenarios {
@@ -1135,7 +1021,5 @@ test "two networks of one branch clash, and one with no devices still takes a tr
     No plan costs less.
 
     """
-  with_files(jawa_and_bali, header + rows, () => {
-    expect run_command(usual) == CommandResult { stdout }
-  })
+  expect run_on(header + rows) == CommandResult { stdout }
 }
