@@ -110,7 +110,9 @@ test "a range is private just if it's wholly inside a block, at each block's edg
   expect_private_as_modeled((a << 24) + (b << 16) - each(0, 1))
 }
 
-test "and anywhere else" (address: u32) { expect_private_as_modeled(address) }
+test "a range is private just if it's wholly inside a block, at any address" (address: u32) {
+  expect_private_as_modeled(address)
+}
 
 test "other ranges that are reserved aren't private" {
   range = each("127.0.0.0/8", "169.254.0.0/16", "192.0.2.0/24", "198.18.0.0/15", "240.0.0.0/4")

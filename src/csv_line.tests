@@ -5,7 +5,7 @@ test "a cell with a comma or a double quote is quoted, and its quotes are double
     == `"Jawa, Barat","the ""old"" lan","""",","`
 }
 
-test "no other cell is quoted or changed" {
+test "a cell with no comma or double quote isn't quoted or changed" {
   cell = each("", "Bogor; Kota", " a ", "a|b", "it's", "=1+1", `\.`, "\u{feff}Solo", "Café")
   expect of([cell, cell]) == "{cell},{cell}"
 }
@@ -26,7 +26,7 @@ test "any cells read back" (first: Text, second: Text, others: List<Text>) {
 
 const awkward: List<Text> = ["", "a", ",", `"`, "\n"]
 
-test "so does every short mix of commas, quotes and line breaks" {
+test "every short mix of commas, quotes and line breaks reads back" {
   cell = each(awkward) + each(awkward) + each(awkward)
   expect_to_read_back([cell, cell, "last"])
 }

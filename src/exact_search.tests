@@ -1,6 +1,6 @@
 import ./samples { has_no_rivals, heaviest_weight, random_graph }
 
-test "it finds the heaviest choice, and none that's heavier" (seed: u32) {
+test "the exact search finds the heaviest choice, and none that's heavier" (seed: u32) {
   graph = random_graph(seed, 20)
   heaviest = heaviest_weight(graph, 20)
   var search = Search(10_000_000)

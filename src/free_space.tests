@@ -48,7 +48,7 @@ test "the largest blocks are handed out" {
   space.expect_no_room(:ipv6, 128)
 }
 
-test "so are the first and the last address" {
+test "the first and the last address are handed out" {
   top = "ffff:ffff:ffff:ffff:ffff:ffff:ffff"
   var space = space_of("{top}:fffe/127 ::/127")
   space.expect_no_room(:ipv6, each(0, 1, 2, 64, 126))

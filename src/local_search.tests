@@ -1,6 +1,6 @@
 import ./samples { has_no_rivals, heaviest_weight, random_graph }
 
-test "the answer is a true choice, and no lighter than the start" (seed: u32, steps: u16) {
+test "the local search gives a true choice, and no lighter than its start" (seed: u32, steps: u16) {
   graph = random_graph(seed, 30)
   start = graph.greedy_choice()
   found = improve(graph, start, steps)
@@ -8,7 +8,7 @@ test "the answer is a true choice, and no lighter than the start" (seed: u32, st
   expect found.weight == found.nodes.sum(node => graph.weights[node])
 }
 
-test "it finds the heaviest choice in small graphs where the greedy one doesn't" {
+test "the local search finds the heaviest choice in small graphs where the greedy one doesn't" {
   var greedy_misses = 0
   for seed in 0..20 {
     graph = random_graph(seed, 20)

@@ -44,7 +44,7 @@ test "the first partner is named, even if another has an earlier third" {
 
 // Some banks have no unzoned network, which is a third for all, and some fill several words of
 // bits.
-test "what's found is what trying every three networks finds" (seed: u32) {
+test "the lookalikes are those that trying every three networks finds" (seed: u32) {
   var rng = random.new(seed)
   count = rng.below(if rng.chance(0.1) { 140 } else { 16 })
   unzoned_share = if rng.chance(0.3) { 0.1 } else { 0.0 }

@@ -88,7 +88,7 @@ fn model_report(bank: Bank, decisions: [Decision]) -> List<Text> {
   ]
 }
 
-test "every line is as a plain model words it" (seed: u32) {
+test "every line of the report is as a plain model words it" (seed: u32) {
   bank = named_bank(seed)
   report = Report(bank, 10_000_000)
   expect lines_of(report) == model_report(bank, report.decisions)
