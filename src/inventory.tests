@@ -1,23 +1,8 @@
 import csv
 import random
 import unicode
+import ./sample_files { FileKind, header, mistakes_in, two_islands }
 import ./samples { retyped }
-
-const header = "island,branch,network,range,devices,fixed,zones\n"
-
-fn two_islands() -> List<Island> { read_islands("island,travel_cost\nJawa,0\nFlores,9000000\n") }
-
-fn mistakes_in(read: fn() fails csv_file.Mistakes) -> List<Text> {
-  read() catch e {
-    return e.all.map(mistake => "{mistake.line}: {mistake.message}")
-  }
-
-  []
-}
-
-fn network_mistakes(text: Str) -> List<Text> {
-  mistakes_in(() => { _ = read_networks(text, two_islands()) })
-}
 
 test "a row becomes a network" {
   text = header + " FLORES ,Ende,tellers,10.1.0.0/255.255.255.0,12,Yes,core atm\n"
@@ -152,7 +137,7 @@ test "a word that stands for every zone, or for no answer, isn't a zone's name" 
 
 test "a refusal names the word, and says what to write" {
   rows = "Jawa,Solo,a,10.0.0.0/8,1,no,cctv core/atm\nJawa,Solo,b,10.0.0.0/8,1,no,All\n"
-  expect network_mistakes(header + rows) == [
+  expect mistakes_in(:networks, header + rows) == [
     `2: zones "cctv core/atm" has "core/atm", which isn't a zone's name; write words such as `
       + `"core back-office", or leave it blank to communicate with all`,
     `3: zones "All" has "All", which isn't a zone's name; write words such as `
@@ -177,7 +162,7 @@ test "every bad network is reported, with its line" {
     Jawa,Solo,f,10.0.0.0/8,1,,
     Jawa,Solo,"g
     """
-  expect network_mistakes(text) == [
+  expect mistakes_in(:networks, text) == [
     `3: network "A" is already on line 2`,
     `5: island "Java" isn't in the list of islands`,
     `6: branch is blank`,
@@ -189,18 +174,18 @@ test "every bad network is reported, with its line" {
 }
 
 test "a misspelled fixed column is refused, and not taken for no" {
-  expect network_mistakes("island,branch,network,range,devices,fixd\n")
+  expect mistakes_in(:networks, "island,branch,network,range,devices,fixd\n")
     == ["1: the header lacks fixed"]
 }
 
 test "every bad island is reported, with its line" {
   text = "island,travel_cost\nBali,1.500\nAmbon,99999999999999999999\nJawa,0\nJAWA ,5\n"
-  expect mistakes_in(() => { _ = read_islands(text) }) == [
+  expect mistakes_in(:islands, text) == [
     `2: travel_cost "1.500" isn't a whole number in plain digits`,
     `3: travel_cost "99999999999999999999" is too large`,
     `5: island "JAWA" is already on line 4`,
   ]
-  expect mistakes_in(() => { _ = read_islands("") }) == ["1: the header lacks island, travel_cost"]
+  expect mistakes_in(:islands, "") == ["1: the header lacks island, travel_cost"]
 }
 
 test "an empty row is ignored, however many cells it has" {
@@ -211,8 +196,8 @@ test "an empty row is ignored, however many cells it has" {
 test "extra columns may share a heading, but one that's read may not" {
   expect read_islands("note,island,travel_cost,note\na,Jawa,0,b\n,Flores,9000000,\n")
     == two_islands()
-  expect network_mistakes("Fixed,{header}") == ["1: the header repeats fixed"]
-  expect network_mistakes("\nzones,{header}") == ["2: the header repeats zones"]
+  expect mistakes_in(:networks, "Fixed,{header}") == ["1: the header repeats fixed"]
+  expect mistakes_in(:networks, "\nzones,{header}") == ["2: the header repeats zones"]
 }
 
 test "a row with a cell too many or too few is refused, and the next is still read" {
@@ -222,7 +207,7 @@ test "a row with a cell too many or too few is refused, and the next is still re
     Jawa,Solo,c,10.0.0.0,1,no,
     Jawa,Solo,d,lan,1,no,
     """
-  expect network_mistakes(text) == [
+  expect mistakes_in(:networks, text) == [
     `2: a row has a different number of cells than the header`,
     `3: a row has a different number of cells than the header`,
     `4: range "10.0.0.0" has no prefix length or netmask`,
@@ -232,15 +217,13 @@ test "a row with a cell too many or too few is refused, and the next is still re
 
 test "a number can be 2^56, and no more" {
   expect read_islands("island,travel_cost\nJawa,{1 << 56}\n")[0].travel_cost == 1 << 56
-  expect mistakes_in(() => {
-    _ = read_islands("island,travel_cost\nJawa,{(1 << 56) + 1}\n")
-  }) == [`2: travel_cost "72057594037927937" is too large`]
+  expect mistakes_in(:islands, "island,travel_cost\nJawa,{(1 << 56) + 1}\n")
+    == [`2: travel_cost "72057594037927937" is too large`]
 }
 
 test "an island that's listed again with a no-break space is still a repeat" {
   text = "island,travel_cost\nNusa Penida,9000\nNusa\u{a0}Penida,9000\n"
-  expect mistakes_in(() => { _ = read_islands(text) })
-    == ["3: island \"Nusa\u{a0}Penida\" is already on line 2"]
+  expect mistakes_in(:islands, text) == ["3: island \"Nusa\u{a0}Penida\" is already on line 2"]
 }
 
 test "a fixed network that's listed again with two spaces is still a repeat" {
@@ -248,7 +231,7 @@ test "a fixed network that's listed again with two spaces is still a repeat" {
     Jawa,Jakarta,data center,10.0.0.0/8,5,yes,
     Jawa,Jakarta,data  center,10.0.0.0/8,5,no,
     """
-  expect network_mistakes(text) == [`3: network "data  center" is already on line 2`]
+  expect mistakes_in(:networks, text) == [`3: network "data  center" is already on line 2`]
 }
 
 const names = ["Nusa Penida", "Nusa Lembongan", "NusaPenida", "Nusa"]
@@ -259,16 +242,19 @@ test "two names are one just if they read the same" (seed: u32) {
     for b in names {
       (first, second) = (retyped(a, edit rng), retyped(b, edit rng))
       islands = "island,travel_cost\n{first},1\n"
-      expect mistakes_in(() => { _ = read_islands("{islands}{second},1\n") }).is_empty() == (a != b)
+      expect mistakes_in(:islands, "{islands}{second},1\n").is_empty() == (a != b)
 
       on_second = "{header}{second},Solo,lan,10.0.0.0/8,1,no,\n"
-      expect mistakes_in(() => { _ = read_networks(on_second, read_islands(islands)) }).is_empty()
-        == (a == b)
+      if a == b {
+        expect read_networks(on_second, read_islands(islands)) succeeds
+      } else {
+        expect read_networks(on_second, read_islands(islands)) fails csv_file.Mistakes { .. }
+      }
 
       branches = "Jawa,{first},lan,10.0.0.0/8,1,no,\nJawa,{second},lan,10.0.0.0/8,1,no,\n"
       networks = "Jawa,Solo,{first},10.0.0.0/8,1,no,\nJawa,Solo,{second},10.0.0.0/8,1,no,\n"
       for rows in [branches, networks] {
-        expect network_mistakes(header + rows).is_empty() == (a != b)
+        expect mistakes_in(:networks, header + rows).is_empty() == (a != b)
       }
     }
   }
@@ -285,7 +271,7 @@ test "a heading is found however it was typed" (seed: u32) {
 test "a name or a row that shows nothing is blank" (seed: u32) {
   var rng = random.new(seed)
   blank = retyped("", edit rng)
-  expect network_mistakes("{header}{blank}\nJawa,{blank},lan,10.0.0.0/8,1,no,\n")
+  expect mistakes_in(:networks, "{header}{blank}\nJawa,{blank},lan,10.0.0.0/8,1,no,\n")
     == ["3: branch is blank"]
 }
 
@@ -296,11 +282,11 @@ test "ditto marks don't make one row of two" {
     Jawa,",c,10.0.2.0/24,5,no,
     Flores,Ende,a,10.0.1.0/24,5,no,
     """
-  expect network_mistakes(text) == ["3: a quote joins this row to the ones below it"]
+  expect mistakes_in(:networks, text) == ["3: a quote joins this row to the ones below it"]
 }
 
 test "a quote in the header doesn't take in the rows, though a heading may have two lines" {
-  expect network_mistakes("{header.trim()},\"note\nJawa,Solo\",a,10.0.0.0/8,1,no,core,new\n")
+  expect mistakes_in(:networks, "{header.trim()},\"note\nJawa,Solo\",a,10.0.0.0/8,1,no,core,new\n")
     == ["1: a quote joins this row to the ones below it"]
   expect read_islands("island,\"ferry\nor plane\",travel_cost\nJawa,,0\nFlores,,9000000\n")
     == two_islands()
@@ -337,7 +323,7 @@ test "a row that stops short at a stray quote doesn't take in the whole row belo
     Jawa,Solo,a,10.1.1.0/24,5,no,core,"old router
     Flores,Ende,a,10.1.1.0/24,5,no,core,rack 19",Budi
     """
-  expect network_mistakes(text) == ["2: a quote joins this row to the ones below it"]
+  expect mistakes_in(:networks, text) == ["2: a quote joins this row to the ones below it"]
 }
 
 test "nor does a header that its stray quote has made wider than every row" {
@@ -347,22 +333,22 @@ test "nor does a header that its stray quote has made wider than every row" {
     Jawa,Solo,b,10.0.2.0/24,5,no,core,"old
     Flores,Ende,a,10.0.2.0/24,5,no,core",
     """
-  expect network_mistakes(text) == ["1: a quote joins this row to the ones below it"]
+  expect mistakes_in(:networks, text) == ["1: a quote joins this row to the ones below it"]
 }
 
 test "a header that hides a network is only reported if the file has no other mistake" {
   hiding = "{header.trim()},\"notes\nFlores,10.0.0.0/8,no\"\n"
-  expect network_mistakes("\n{hiding}Jawa,Solo,a,10.0.0.0/8,1,no,,\n")
+  expect mistakes_in(:networks, "\n{hiding}Jawa,Solo,a,10.0.0.0/8,1,no,,\n")
     == ["2: a quote joins this row to the ones below it"]
-  expect network_mistakes("{hiding}Jawa,,a,10.0.0.0/8,1,no,,\n") == ["3: branch is blank"]
-  expect network_mistakes("fixed,{hiding}") == ["1: the header repeats fixed"]
+  expect mistakes_in(:networks, "{hiding}Jawa,,a,10.0.0.0/8,1,no,,\n") == ["3: branch is blank"]
+  expect mistakes_in(:networks, "fixed,{hiding}") == ["1: the header repeats fixed"]
 }
 
 test "a row that hides a network is refused for its number of cells first, and for a bad cell last" {
   hiding = "Jawa,,\"a\nFlores,Ende,a,10.0.0.0/8,1,no,\nb\",10.0.0.0/8,1,no,"
-  expect network_mistakes("{header}{hiding},extra\n")
+  expect mistakes_in(:networks, "{header}{hiding},extra\n")
     == ["2: a row has a different number of cells than the header"]
-  expect network_mistakes("{header}{hiding}\n")
+  expect mistakes_in(:networks, "{header}{hiding}\n")
     == ["2: a quote joins this row to the ones below it"]
 }
 
@@ -412,7 +398,7 @@ test "wherever a quote opens and closes, a whole row inside it gets the file ref
   separator = [",", ";", "\t", "|"][rng.below(4)]
   ending = if rng.chance(0.5) { "\n" } else { "\r\n" }
   for range in ["10.0.0.0/24", " 10.0.1.0/255.255.255.0", "fd00::/64", "10.0.1.1/24"] {
-    var rows = copy network_cells
+    var rows = required_cells(:networks)
     rows.push(["Flores", "Ende", "lan", range, "5", if rng.chance(0.5) { "no" } else { "Yes " }])
     notes = rng.between(1, 4)
     for note in 0..notes {
@@ -425,7 +411,7 @@ test "wherever a quote opens and closes, a whole row inside it gets the file ref
     taken_in = rows.remove(2).join(separator)
     line = rng.between(1, 2)
     rows[line - 1][column] = "\"old{ending}{taken_in}{ending}rack 19\""
-    expect network_mistakes(rows.map(row => row.join(separator)).join(ending))
+    expect mistakes_in(:networks, rows.map(row => row.join(separator)).join(ending))
       == ["{line}: a quote joins this row to the ones below it"]
   }
 }
@@ -440,19 +426,14 @@ fn has_two_whole_lines(row: Str, separator: Str, width: Int) -> Bool {
   row.lines().count(line => line.count(separator) + 1 >= width) >= 2
 }
 
-// Each file's required headings, and a row for them.
-const island_cells: List<List<Text>> = [["island", "travel_cost"], ["Jawa", "0"]]
-
-const network_cells: List<List<Text>> = [
-  ["island", "branch", "network", "range", "devices", "fixed"],
-  ["Jawa", "Solo", "lan", "10.0.0.0/24", "5", "no"],
-]
-
-fn mistakes_of_file(is_islands: Bool, text: Str) -> List<Text> {
-  if is_islands {
-    mistakes_in(() => { _ = read_islands(text) })
-  } else {
-    network_mistakes(text)
+// A file's required headings, and a row for them.
+fn required_cells(kind: FileKind) -> List<List<Text>> {
+  match kind {
+    :islands => [["island", "travel_cost"], ["Jawa", "0"]]
+    :networks => [
+      ["island", "branch", "network", "range", "devices", "fixed"],
+      ["Jawa", "Solo", "lan", "10.0.0.0/24", "5", "no"],
+    ]
   }
 }
 
@@ -462,8 +443,8 @@ test "honest notes are refused just if two lines each have as many cells as the 
   var rng = random.new(seed)
   separator = [",", ";", "\t", "|"][rng.below(4)]
   for _ in 0..20 {
-    is_islands = rng.chance(0.5)
-    var rows = if is_islands { copy island_cells } else { copy network_cells }
+    kind = FileKind.all[rng.below(2)]
+    var rows = required_cells(kind)
     for _ in 0..rng.between(1, 3) {
       column = rng.below(rows[0].size + 1)
       rows[0].insert(column, "note")
@@ -472,7 +453,7 @@ test "honest notes are refused just if two lines each have as many cells as the 
 
     row = rows[1].join(separator)
     is_refused = has_two_whole_lines(row, separator, rows[0].size)
-    expect mistakes_of_file(is_islands, "{rows[0].join(separator)}\n{row}\n")
+    expect mistakes_in(kind, "{rows[0].join(separator)}\n{row}\n")
       == if is_refused { ["2: a quote joins this row to the ones below it"] } else { [] }
   }
 }
@@ -481,8 +462,8 @@ test "and so are honest headings, whichever columns have them" (seed: u32) {
   var rng = random.new(seed)
   separator = [",", ";", "\t", "|"][rng.below(4)]
   for _ in 0..20 {
-    is_islands = rng.chance(0.5)
-    var rows = if is_islands { copy island_cells } else { copy network_cells }
+    kind = FileKind.all[rng.below(2)]
+    var rows = required_cells(kind)
     for _ in 0..rng.between(1, 9) {
       column = if rng.chance(0.7) { rows[0].size } else { rng.below(rows[0].size) }
       heading: Text = if rng.chance(0.3) {
@@ -497,7 +478,7 @@ test "and so are honest headings, whichever columns have them" (seed: u32) {
 
     headings = rows[0].join(separator)
     is_refused = has_two_whole_lines(headings, separator, rows[0].size)
-    expect mistakes_of_file(is_islands, "{headings}\n{rows[1].join(separator)}\n")
+    expect mistakes_in(kind, "{headings}\n{rows[1].join(separator)}\n")
       == if is_refused { ["1: a quote joins this row to the ones below it"] } else { [] }
   }
 }
@@ -508,22 +489,21 @@ test "a heading of two lines may have such a cell in every row below it" {
 }
 
 test "a header that has taken in rows is refused, wherever its quote closes" {
-  is_islands = each(true, false)
-  var rows = if is_islands { copy island_cells } else { copy network_cells }
+  kind = each(FileKind.all)
+  var rows = required_cells(kind)
   rows.grow_by(each(0..3), rows[1])
   for edit row in rows { row += ["ferry", "notes"] }
 
   width = rows[0].size
   rows[0][width - each(1, 2)].insert(0, each("\"", "\"bus, "))
   rows[each(1..rows.size)][each(0..width)].add("\"")
-  expect mistakes_of_file(is_islands, rows.map(row => row.join(",")).join(each("\n", "\r\n")))
+  expect mistakes_in(kind, rows.map(row => row.join(",")).join(each("\n", "\r\n")))
     == ["1: a quote joins this row to the ones below it"]
 }
 
 test "even if more stray quotes make the rows below as wide as it is" {
   text = "island,travel_cost,\"note\nJawa\",0,a\nBali,900,\"b\nFlores\",9000,c\n"
-  expect mistakes_of_file(is_islands: true, text)
-    == ["1: a quote joins this row to the ones below it"]
+  expect mistakes_in(:islands, text) == ["1: a quote joins this row to the ones below it"]
 }
 
 test "a cell may still have several lines, and many commas" {
@@ -544,9 +524,8 @@ test "commas in the notes don't hide a header's semicolons" {
 
 test "a missing heading is the only one that's named, whatever the separator" {
   separator = each(",", ";")
-  expect mistakes_in(() => {
-    _ = read_islands("\"island\"{separator}cost\nJawa{separator}0\n")
-  }) == ["1: the header lacks travel_cost"]
+  expect mistakes_in(:islands, "\"island\"{separator}cost\nJawa{separator}0\n")
+    == ["1: the header lacks travel_cost"]
 }
 
 test "a sheet reads the same, whatever its separator, empty rows and extra columns" (seed: u32) {
@@ -573,7 +552,7 @@ test "a sheet reads the same, whatever its separator, empty rows and extra colum
 test "a refusal names each of the row's unlisted zones once" {
   text = "{header}Jawa,Solo,a,10.0.0.0/8,1,no,Coer atm coer atn\n"
   listed = Set<Text>.of(["core", "atm"])
-  expect mistakes_in(() => { _ = read_networks(text, two_islands(), listed) })
+  expect mistakes_in(:networks, text, listed)
     == [`2: zones "Coer atm coer atn" has "coer" and "atn", which --zones doesn't list`]
 }
 
@@ -592,23 +571,26 @@ test "a list of zones refuses just the rows that have another, and changes nothi
   }
 
   list = Set.of(listed.map(zone => "{zone.name}"))
-  mistakes = mistakes_in(() => {
-    found = read_networks(text, two_islands(), list)
-    expect found == read_networks(text, two_islands())
-  })
-
+  mistakes = mistakes_in(:networks, text, list)
   expect mistakes.map(mistake => "{mistake.cut(':').0}") == refused_lines
+  if mistakes.is_empty() {
+    expect read_networks(text, two_islands(), list) == read_networks(text, two_islands())
+  }
 }
 
 const sized_header = "island,branch,network,range,devices,fixed,new_prefix\n"
 
+fn sized_file(range: Str, devices: Int, new_prefix: Str) -> Text {
+  "{sized_header}Jawa,Solo,lan,{range},{devices},yes,{new_prefix}\n"
+}
+
 fn request_of(range: Str, devices: Int, new_prefix: Str) -> Request {
-  text = "{sized_header}Jawa,Solo,lan,{range},{devices},yes,{new_prefix}\n"
+  text = sized_file(range, devices, new_prefix)
   read_networks(text, two_islands(), reads_new_prefix: true).entries[0].request
 }
 
 fn request_mistakes(range: Str, devices: Int, new_prefix: Str) -> List<Text> {
-  mistakes_in(() => { _ = request_of(range, devices, new_prefix) })
+  mistakes_in(:networks, sized_file(range, devices, new_prefix), reads_new_prefix: true)
 }
 
 test "new_prefix is a length, with or without a slash" {
@@ -659,8 +641,7 @@ test "a large IPv6 prefix holds the most devices that a row can have" {
 
 test "a repeated new_prefix column is only refused if it's read" {
   text = "{sized_header.trim()},New_Prefix\n"
-  expect network_mistakes(text) == []
-  expect mistakes_in(() => {
-    _ = read_networks(text, two_islands(), reads_new_prefix: true)
-  }) == ["1: the header repeats new_prefix"]
+  expect mistakes_in(:networks, text) == []
+  expect mistakes_in(:networks, text, reads_new_prefix: true)
+    == ["1: the header repeats new_prefix"]
 }
