@@ -3,6 +3,8 @@ import random
 import ./inventory { read_islands, read_networks }
 import ./sample_files { FileKind, header, mistakes_in, two_islands }
 
+fn joined_at(line: Int) -> List<Text> { ["{line}: a quote joins this row to the ones below it"] }
+
 // A file's required headings, and a row for them.
 fn required_cells(kind: FileKind) -> List<List<Text>> {
   match kind {
@@ -21,7 +23,7 @@ test "ditto marks don't make one row of two" {
     Jawa,",c,10.0.2.0/24,5,no,
     Flores,Ende,a,10.0.1.0/24,5,no,
     """
-  expect mistakes_in(:networks, text) == ["3: a quote joins this row to the ones below it"]
+  expect mistakes_in(:networks, text) == joined_at(3)
 }
 
 test "a row that stops short at a stray quote doesn't take in the whole row below it" {
@@ -30,20 +32,19 @@ test "a row that stops short at a stray quote doesn't take in the whole row belo
     Jawa,Solo,a,10.1.1.0/24,5,no,core,"old router
     Flores,Ende,a,10.1.1.0/24,5,no,core,rack 19",Budi
     """
-  expect mistakes_in(:networks, text) == ["2: a quote joins this row to the ones below it"]
+  expect mistakes_in(:networks, text) == joined_at(2)
 }
 
 test "a row that hides a network is refused for its number of cells first, and for a bad cell last" {
   hiding = "Jawa,,\"a\nFlores,Ende,a,10.0.0.0/8,1,no,\nb\",10.0.0.0/8,1,no,"
   expect mistakes_in(:networks, "{header}{hiding},extra\n")
     == ["2: a row has a different number of cells than the header"]
-  expect mistakes_in(:networks, "{header}{hiding}\n")
-    == ["2: a quote joins this row to the ones below it"]
+  expect mistakes_in(:networks, "{header}{hiding}\n") == joined_at(2)
 }
 
 test "a quote in the header doesn't take in the rows, though a heading may have two lines" {
   expect mistakes_in(:networks, "{header.trim()},\"note\nJawa,Solo\",a,10.0.0.0/8,1,no,core,new\n")
-    == ["1: a quote joins this row to the ones below it"]
+    == joined_at(1)
   expect read_islands("island,\"ferry\nor plane\",travel_cost\nJawa,,0\nFlores,,9000000\n")
     == two_islands()
 }
@@ -55,7 +56,7 @@ test "a header that its stray quote has made wider than every row doesn't take o
     Jawa,Solo,b,10.0.2.0/24,5,no,core,"old
     Flores,Ende,a,10.0.2.0/24,5,no,core",
     """
-  expect mistakes_in(:networks, text) == ["1: a quote joins this row to the ones below it"]
+  expect mistakes_in(:networks, text) == joined_at(1)
 }
 
 test "a header that has taken in rows is refused, wherever its quote closes" {
@@ -67,19 +68,17 @@ test "a header that has taken in rows is refused, wherever its quote closes" {
   width = rows[0].size
   rows[0][width - each(1, 2)].insert(0, each("\"", "\"bus, "))
   rows[each(1..rows.size)][each(0..width)].add("\"")
-  expect mistakes_in(kind, rows.map(row => row.join(",")).join(each("\n", "\r\n")))
-    == ["1: a quote joins this row to the ones below it"]
+  expect mistakes_in(kind, rows.map(row => row.join(",")).join(each("\n", "\r\n"))) == joined_at(1)
 }
 
 test "a header that has taken in a row is refused, even if stray quotes widen the others too" {
   text = "island,travel_cost,\"note\nJawa\",0,a\nBali,900,\"b\nFlores\",9000,c\n"
-  expect mistakes_in(:islands, text) == ["1: a quote joins this row to the ones below it"]
+  expect mistakes_in(:islands, text) == joined_at(1)
 }
 
 test "a header that hides a network is only reported if the file has no other mistake" {
   hiding = "{header.trim()},\"notes\nFlores,10.0.0.0/8,no\"\n"
-  expect mistakes_in(:networks, "\n{hiding}Jawa,Solo,a,10.0.0.0/8,1,no,,\n")
-    == ["2: a quote joins this row to the ones below it"]
+  expect mistakes_in(:networks, "\n{hiding}Jawa,Solo,a,10.0.0.0/8,1,no,,\n") == joined_at(2)
   expect mistakes_in(:networks, "{hiding}Jawa,,a,10.0.0.0/8,1,no,,\n") == ["3: branch is blank"]
   expect mistakes_in(:networks, "fixed,{hiding}") == ["1: the header repeats fixed"]
 }
@@ -95,10 +94,28 @@ test "a heading of two lines may have such a cell in every row below it" {
   expect read_islands(text) == two_islands()[..1]
 }
 
+// How a generated file is put together.
+data Style { separator: Text, ending: Text, ends_last_line: Bool }
+
+fn drawn_style(edit rng: random.Rng) -> Style {
+  Style {
+    separator: [",", ";", "\t", "|"][rng.below(4)],
+    ending: if rng.chance(0.5) { "\n" } else { "\r\n" },
+    ends_last_line: rng.chance(0.5),
+  }
+}
+
+// No quote is added or escaped, as in a file that's typed by hand.
+fn Style.line_of(self, cells: [Text]) -> Text { cells.join(@separator) }
+
+fn Style.file_of(self, rows: [List<Text>]) -> Text {
+  text = rows.map(row => @line_of(row)).join(@ending)
+  if @ends_last_line { text + @ending } else { text }
+}
+
 test "wherever stray quotes fall, every row's network is read or the file is refused" (seed: u32) {
   var rng = random.new(seed)
-  separator = if rng.chance(0.5) { "," } else { ";" }
-  ending = if rng.chance(0.5) { "\n" } else { "\r\n" }
+  style = drawn_style(edit rng)
   for _ in 0..50 {
     var rows = List<List<Text>>.filled_by(5, at => {
       ["old", "Jawa", "Solo", "lan {at}", "10.0.{at}.0/24", "5", "no", "core", "by bus"]
@@ -114,7 +131,7 @@ test "wherever stray quotes fall, every row's network is read or the file is ref
       rows[rng.below(6)][closed].add("\"")
     }
 
-    text = rows.map(row => row.join(separator)).join(ending)
+    text = style.file_of(rows)
     found = read_networks(text, two_islands()) catch _ { continue }
     expect found.networks().map(each => each.range) == List.filled_by(5, at => "10.0.{at}.0/24")
   }
@@ -140,8 +157,7 @@ test "whatever the notes and ditto marks, every network is read or the file is r
   seed: u32,
 ) {
   var rng = random.new(seed)
-  separator = [",", ";", "\t", "|"][rng.below(4)]
-  ending = if rng.chance(0.5) { "\n" } else { "\r\n" }
+  style = drawn_style(edit rng)
   for _ in 0..50 {
     ranges = List<Text>.filled_by(rng.between(2, 4), at => "10.0.{at}.0/24")
     var rows: List<List<Text>> = [header.trim().split(',').map(heading => "{heading}")]
@@ -154,8 +170,8 @@ test "whatever the notes and ditto marks, every network is read or the file is r
       for edit row in rows { row.insert(column, "note") }
     }
 
-    for _ in 0..rng.between(1, 2) { add_stray_quotes(edit rows, separator, edit rng) }
-    text = rows.map(row => row.join(separator)).join(ending)
+    for _ in 0..rng.between(1, 2) { add_stray_quotes(edit rows, style.separator, edit rng) }
+    text = style.file_of(rows)
     found = read_networks(text, two_islands()) catch _ { continue }
     expect found.networks().map(each => each.range) == ranges.filter(range => text.contains(range))
   }
@@ -163,8 +179,7 @@ test "whatever the notes and ditto marks, every network is read or the file is r
 
 test "wherever a quote opens and closes, a whole row inside it gets the file refused" (seed: u32) {
   var rng = random.new(seed)
-  separator = [",", ";", "\t", "|"][rng.below(4)]
-  ending = if rng.chance(0.5) { "\n" } else { "\r\n" }
+  style = drawn_style(edit rng)
   for range in ["10.0.0.0/24", " 10.0.1.0/255.255.255.0", "fd00::/64", "10.0.1.1/24"] {
     var rows = required_cells(:networks)
     rows.push(["Flores", "Ende", "lan", range, "5", if rng.chance(0.5) { "no" } else { "Yes " }])
@@ -176,11 +191,10 @@ test "wherever a quote opens and closes, a whole row inside it gets the file ref
 
     // The header or Solo's row takes in Ende's. What's left of it on each side may be of any width.
     column = rows[0].find("note {rng.below(notes)}") else panic("each note has a heading")
-    taken_in = rows.remove(2).join(separator)
+    taken_in = style.line_of(rows.remove(2))
     line = rng.between(1, 2)
-    rows[line - 1][column] = "\"old{ending}{taken_in}{ending}rack 19\""
-    expect mistakes_in(:networks, rows.map(row => row.join(separator)).join(ending))
-      == ["{line}: a quote joins this row to the ones below it"]
+    rows[line - 1][column] = "\"old{style.ending}{taken_in}{style.ending}rack 19\""
+    expect mistakes_in(:networks, style.file_of(rows)) == joined_at(line)
   }
 }
 
@@ -198,20 +212,18 @@ test "honest notes are refused just if two lines each have as many cells as the 
   seed: u32,
 ) {
   var rng = random.new(seed)
-  separator = [",", ";", "\t", "|"][rng.below(4)]
+  style = drawn_style(edit rng)
   for _ in 0..20 {
     kind = FileKind.all[rng.below(2)]
     var rows = required_cells(kind)
     for _ in 0..rng.between(1, 3) {
       column = rng.below(rows[0].size + 1)
       rows[0].insert(column, "note")
-      rows[1].insert(column, drawn_note(separator, most: rows[0].size, edit rng))
+      rows[1].insert(column, drawn_note(style.separator, most: rows[0].size, edit rng))
     }
 
-    row = rows[1].join(separator)
-    is_refused = has_two_whole_lines(row, separator, rows[0].size)
-    expect mistakes_in(kind, "{rows[0].join(separator)}\n{row}\n")
-      == if is_refused { ["2: a quote joins this row to the ones below it"] } else { [] }
+    is_refused = has_two_whole_lines(style.line_of(rows[1]), style.separator, rows[0].size)
+    expect mistakes_in(kind, style.file_of(rows)) == if is_refused { joined_at(2) } else { [] }
   }
 }
 
@@ -219,14 +231,14 @@ test "honest headings are refused just if two lines each have as many cells as t
   seed: u32,
 ) {
   var rng = random.new(seed)
-  separator = [",", ";", "\t", "|"][rng.below(4)]
+  style = drawn_style(edit rng)
   for _ in 0..20 {
     kind = FileKind.all[rng.below(2)]
     var rows = required_cells(kind)
     for _ in 0..rng.between(1, 9) {
       column = if rng.chance(0.7) { rows[0].size } else { rng.below(rows[0].size) }
       heading: Text = if rng.chance(0.3) {
-        drawn_note(separator, most: 3, edit rng)
+        drawn_note(style.separator, most: 3, edit rng)
       } else {
         "2026"
       }
@@ -235,9 +247,7 @@ test "honest headings are refused just if two lines each have as many cells as t
       rows[1].insert(column, "x")
     }
 
-    headings = rows[0].join(separator)
-    is_refused = has_two_whole_lines(headings, separator, rows[0].size)
-    expect mistakes_in(kind, "{headings}\n{rows[1].join(separator)}\n")
-      == if is_refused { ["1: a quote joins this row to the ones below it"] } else { [] }
+    is_refused = has_two_whole_lines(style.line_of(rows[0]), style.separator, rows[0].size)
+    expect mistakes_in(kind, style.file_of(rows)) == if is_refused { joined_at(1) } else { [] }
   }
 }
