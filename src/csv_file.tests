@@ -1,11 +1,11 @@
 import random
+import ./bank { Island }
 import ./inventory { read_islands }
 import ./sample_files { header, mistakes_in, two_islands }
-import ./bank
 
 test "a spreadsheet's semicolons, mark, headings, extra columns and empty rows are accepted" {
   text = "\u{feff}Travel_Cost;note; Island\r\n9000000;by ferry, 2 days;Flores\r\n;;\r\n"
-  expect read_islands(text) == [bank.Island { name: "Flores", travel_cost: 9_000_000 }]
+  expect read_islands(text) == [Island { name: "Flores", travel_cost: 9_000_000 }]
 }
 
 test "commas in the notes don't hide a header's semicolons" {

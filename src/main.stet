@@ -1,4 +1,5 @@
-// renumber ISLANDS NETWORKS --device-cost RUPIAH [--zones ZONES] [--pool RANGES] [--csv]
+// renumber ISLANDS NETWORKS --device-cost RUPIAH [--search N] [--zones ZONES] [--pool RANGES]
+// [--csv]
 //
 // Prints which networks to renumber, by island, and the clash that justifies each change.
 import cli
@@ -118,7 +119,7 @@ fn print_report(found: Report) {
 }
 
 fn print_crew_sheet(found: Report) {
-  // The sheet has no place for clashes between fixed networks, and we must still be told of them.
+  // The crews' sheet has no place for clashes between fixed networks, but we must be told of them.
   found.each_unresolved_line(line => complain(line))
   io.with_stdout(add => for row in found.crew_sheet() { add("{csv_line.of(row)}\n") })
 }

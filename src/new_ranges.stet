@@ -9,13 +9,13 @@ part proofs/new_ranges
 // What's asked of the pool.
 pub data Demand {
   pool: Pool,
-  taken: List<Span>,        // Every range in the sheet.
+  taken: List<Span>,        // Every range in the networks' file.
   requests: List<Request>,  // One for each network.
   changes: List<Size>,      // The networks that are renumbered, in the report's order.
 }
 
 // It's a valid network of the length asked for, inside the pool, and shares no address with the
-// sheet.
+// networks' file.
 spec fn Demand.suits(self, at: Int, span: Span) -> Bool {
   0 <= at < @requests.size
     and @requests[at].prefix.has_block(span)

@@ -28,7 +28,7 @@ fn random_demand(seed: Int) -> Demand {
   Demand { pool: pools.read(listed.map(range => range.text).join(" ")), taken, requests, changes }
 }
 
-// The models are written from the ticket, and share nothing with the code.
+// The models are written from README.md's rules, and share nothing with the code.
 fn model_size(prefix: Prefix) -> Int {
   1 << ((if prefix.family == :ipv4 { 32 } else { 128 }) - prefix.length)
 }

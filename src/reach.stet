@@ -136,23 +136,23 @@ fn share(sets: [BitSet], givers: [Size], takers: [Size], edit gathered: List<Bit
     }
   }
 
-  var pool = BitSet.new()
+  var given = BitSet.new()
   for done, giver in givers {
     invariant every item: Int {
-      pool.has(item) == any i in 0..done { sets[givers[i]].has(item) }
+      given.has(item) == any i in 0..done { sets[givers[i]].has(item) }
     }
 
-    pool.add_all(sets[giver])
+    given.add_all(sets[giver])
   }
 
   for done, taker in takers {
     invariant every at in 0..gathered.size {
       every item: Int {
         gathered[at].has(item)
-          == ((old gathered)[at].has(item) or (takers[..done].has(at) and pool.has(item)))
+          == ((old gathered)[at].has(item) or (takers[..done].has(at) and given.has(item)))
       }
     }
 
-    gathered[taker].add_all(pool)
+    gathered[taker].add_all(given)
   }
 }

@@ -29,7 +29,7 @@ pub type Report {
   claim if @is_cheapest { costs.costs_least(@bank, @decisions) }
   claim if @allotment is some(given) { is_demand_of(@bank, @decisions, given.demand) }
 
-// Every range in the sheet is taken, and just the networks that are renumbered need a new one.
+// Every range in the networks' file is taken, and just the renumbered networks need a new one.
 spec fn is_demand_of(bank: Bank, decisions: [Decision], demand: Demand) -> Bool {
   demand.taken == bank.networks.map(network => network.span)
     and demand.requests.size == decisions.size

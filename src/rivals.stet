@@ -209,7 +209,7 @@ pub fn Graph.restricted_to(self, part: BitSet) -> Graph {
     positions[node] = position
   }
 
-  excluded = nodes.map(node => renumbered(@excluded_among(node, part), positions))
+  excluded = nodes.map(node => as_positions(@excluded_among(node, part), positions))
   prove every node in 0..positions.size {
     if part.has(node) {
       positions[node] < nodes.size and nodes[positions[node]] == node
@@ -223,7 +223,7 @@ pub fn Graph.restricted_to(self, part: BitSet) -> Graph {
   Graph { weights: nodes.map(node => @weights[node]), excluded }
 }
 
-fn renumbered(nodes: BitSet, positions: [Size]) -> BitSet {
+fn as_positions(nodes: BitSet, positions: [Size]) -> BitSet {
   claim every node in 0..positions.size { not nodes.has(node) or result.has(positions[node]) }
   claim every position: Int {
     if result.has(position) {

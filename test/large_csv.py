@@ -61,15 +61,15 @@ def check(*options):
     report_code, report, warnings = run(*options)
     assert warnings == "".join(expected_warnings()) != ""
 
-    code, sheet, errors = run("--csv", *options)
+    code, crew_sheet, errors = run("--csv", *options)
     rows = [HEADER] + rows_copied_from(report)
     assert len(rows) > NETWORKS // 2 and code == report_code == 1
-    assert list(csv.reader(io.StringIO(sheet), strict=True)) == rows
+    assert list(csv.reader(io.StringIO(crew_sheet), strict=True)) == rows
 
     # Python quotes just the cells that we should.
     expected = io.StringIO()
     csv.writer(expected, lineterminator="\n").writerows(rows)
-    assert sheet == expected.getvalue()
+    assert crew_sheet == expected.getvalue()
 
     unresolved = next(block for block in report.split("\n\n") if block.startswith("UNRESOLVED"))
     assert errors == warnings + "".join(f"renumber: {line}\n" for line in unresolved.split("\n"))

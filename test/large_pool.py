@@ -43,12 +43,12 @@ def expected_lines(pool, ranges, lengths):
     return lines
 
 
-def check(pool, sheet, old_length, new_lengths, exit_code):
-    """Each pair of networks shares a range, and those are scattered over `sheet`, which breaks up the pool."""
+def check(pool, supernet, old_length, new_lengths, exit_code):
+    """Each pair of networks shares a range, and those are scattered over `supernet`, which breaks up the pool."""
     rng = random.Random(1)
-    size = 2 ** (sheet.max_prefixlen - old_length)
-    slots = rng.sample(range(sheet.num_addresses // size), PAIRS)
-    ranges = [ip_network((sheet[slot * size], old_length)) for slot in slots]
+    size = 2 ** (supernet.max_prefixlen - old_length)
+    slots = rng.sample(range(supernet.num_addresses // size), PAIRS)
+    ranges = [ip_network((supernet[slot * size], old_length)) for slot in slots]
     lengths = [rng.choice(new_lengths) for _ in range(2 * PAIRS)]
     with open("islands.csv", "w") as file:
         file.write("island,travel_cost\n")

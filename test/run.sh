@@ -24,7 +24,7 @@ if [ -w /dev/full ]; then
   [ "$code" = 3 ] || { echo "expected 3 for lost output, got $code"; exit 1; }
   code=0
   "$PROGRAM" islands.csv networks.csv --device-cost 100 --csv > /dev/full 2> err || code=$?
-  [ "$code" = 3 ] || { echo "expected 3 for a lost sheet, got $code"; exit 1; }
+  [ "$code" = 3 ] || { echo "expected 3 for a lost crews' sheet, got $code"; exit 1; }
 fi
 
 echo 'Flores,Ende,switch,10.0.3.0/24,1,yes' >> networks.csv
