@@ -225,5 +225,4 @@ fn Search.cover_group(
   share
 }
 
-// Pays for one operation on a set of nodes, which takes longer in a larger graph.
-fn Search.spend(edit self, graph: Graph) { @steps_left -= 1 + graph.size() / 1024 }
+fn Search.spend(edit self, graph: Graph) { @steps_left -= graph.steps_per_set_operation() }

@@ -39,7 +39,7 @@ pub fn improve(graph: Graph, start: Choice, steps: Int) -> Choice {
 // Chooses `node` in place of its rivals, and fills the room that they leave. It's undone if it
 // loses more than `allowed_loss`.
 fn Walk.try_node(edit self, graph: Graph, node: Size, allowed_loss: F64) {
-  @steps += 1 + graph.size() / 1024
+  @steps += graph.steps_per_set_operation()
   if @chosen.has(node) { return }
 
   before = @weight

@@ -71,6 +71,10 @@ pub fn Graph.new(take weights: List<Int>) -> Graph {
 
 pub fn Graph.size(self) -> Size { @weights.size }
 
+// What both searches count for one operation on a set of nodes. A set has a bit for each node, so
+// it takes longer in a larger graph, and counting that keeps a step's time about the same.
+pub fn Graph.steps_per_set_operation(self) -> Int { 1 + @size() / 1024 }
+
 pub fn Graph.add_rivals(edit self, a: Size, b: Size) {
   claim @weights == old @weights
   claim every x in 0..@weights.size {
