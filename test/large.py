@@ -1,11 +1,11 @@
 #!/usr/bin/env python3
 """Runs $PROGRAM on large generated banks, and checks each printed plan and its warnings against the input."""
 import ipaddress
-import os
 import random
 import re
-import subprocess
 from collections import defaultdict, namedtuple
+
+from program import run, write_bank
 
 DEVICE_COST = 150_000
 Network = namedtuple("Network", "island range devices fixed zones")
@@ -31,17 +31,13 @@ def clash(a, b):
     return bool(a.zones & b.zones) and a.range.overlaps(b.range)
 
 
-def run(travel, networks):
-    with open("islands.csv", "w") as file:
-        file.write("island,travel_cost\n")
-        file.writelines(f"I{island},{cost}\n" for island, cost in enumerate(travel))
-    with open("networks.csv", "w") as file:
-        file.write("island,branch,network,range,devices,fixed,zones\n")
-        for at, n in enumerate(networks):
-            fixed = "yes" if n.fixed else "no"
-            file.write(f"I{n.island},B{at},lan,{n.range},{n.devices},{fixed},{' '.join(sorted(n.zones))}\n")
-    command = [os.environ["PROGRAM"], "islands.csv", "networks.csv", f"--device-cost={DEVICE_COST}"]
-    return subprocess.run(command, capture_output=True, text=True, timeout=120)
+def plan_for(travel, networks):
+    rows = [
+        [f"I{n.island}", f"B{at}", "lan", n.range, n.devices, "yes" if n.fixed else "no", " ".join(sorted(n.zones))]
+        for at, n in enumerate(networks)
+    ]
+    write_bank([(f"I{island}", cost) for island, cost in enumerate(travel)], rows)
+    return run(device_cost=DEVICE_COST)
 
 
 def overlaps_among(networks, positions):
@@ -88,7 +84,7 @@ def check(draw, count, last_line):
         island = int(len(travel) * rng.random() ** 3)
         networks.append(Network(island, ipaddress.ip_network(addresses), rng.randint(2, 60), fixed, zones))
 
-    result = run(travel, networks)
+    result = plan_for(travel, networks)
     changed, visited = {}, []
     for block in result.stdout.split("\n\n"):
         if heading := re.match(r"I(\d+): one trip", block):
@@ -118,7 +114,7 @@ def check_all_overlapping(count):
     """Every pair overlaps and stays, and only the last has a third. A search for each pair's would take hours."""
     networks = [Network(0, "192.168.1.0/24", 1, False, {f"z{at}"}) for at in range(count - 1)]
     networks.append(Network(0, "10.0.0.0/8", 1, False, networks[-1].zones | networks[-2].zones))
-    result = run([1], networks)
+    result = plan_for([1], networks)
     assert result.returncode == 0 and result.stdout.startswith("No network is to be renumbered.")
     assert printed_lookalikes(result) == [(count - 2, count - 3, count - 1)]
 

@@ -2,37 +2,28 @@
 """Runs $PROGRAM on 20,000 networks with awkward names, and checks what --csv prints against the report."""
 import csv
 import io
-import os
 import random
 import re
-import subprocess
+
+from program import run, write_bank
 
 NETWORKS = 20_000
 HEADER = ["island", "branch", "network", "range", "devices", "new_range", "clashes_with"]
 
 
-def write_bank():
+def write_awkward_bank():
     rng = random.Random(1)
 
     def name(start):
         return start + "".join(rng.choices(',";\n\t \u00e9a', k=rng.randrange(4))) + "z"
 
     islands = [name(f"I{at}") for at in range(30)]
-    with open("islands.csv", "w", encoding="utf-8", newline="") as file:
-        csv.writer(file).writerows([("island", "travel_cost"), *((island, 1000) for island in islands)])
-    with open("networks.csv", "w", encoding="utf-8", newline="") as file:
-        writer = csv.writer(file)
-        writer.writerow(["island", "branch", "network", "range", "devices", "fixed", "zones"])
-        for at in range(NETWORKS):
-            addresses = f"10.{rng.randrange(20)}.{rng.randrange(250)}.0/24"
-            fixed = "yes" if rng.random() < 0.02 else "no"
-            writer.writerow([rng.choice(islands), name(f"B{at}"), name("N"), addresses, rng.randrange(2000), fixed, ""])
-
-
-def run(*options):
-    command = [os.environ["PROGRAM"], "islands.csv", "networks.csv", "--device-cost=10", *options]
-    result = subprocess.run(command, capture_output=True, timeout=120)
-    return result.returncode, result.stdout.decode(), result.stderr.decode()
+    rows = []
+    for at in range(NETWORKS):
+        addresses = f"10.{rng.randrange(20)}.{rng.randrange(250)}.0/24"
+        fixed = "yes" if rng.random() < 0.02 else "no"
+        rows.append([rng.choice(islands), name(f"B{at}"), name("N"), addresses, rng.randrange(2000), fixed, ""])
+    write_bank([(island, 1000) for island in islands], rows, line_ending="\r\n")
 
 
 def rows_copied_from(report):
@@ -76,6 +67,6 @@ def check(*options):
     return {row[5] for row in rows[1:]}
 
 
-write_bank()
+write_awkward_bank()
 assert check() == {""}
 assert {"10.64.0.0/24", "no room"} < check("--pool", "10.64.0.0/11")

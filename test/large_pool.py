@@ -1,18 +1,13 @@
 #!/usr/bin/env python3
 """Runs $PROGRAM with a pool on 20,000 networks, half of which change, and checks each printed new range."""
 import bisect
-import os
 import random
 import re
-import subprocess
 from ipaddress import ip_network
 
+from program import run, write_bank
+
 PAIRS = 10_000
-
-
-def run(*options):
-    command = [os.environ["PROGRAM"], "islands.csv", "networks.csv", "--device-cost=10", *options]
-    return subprocess.run(command, capture_output=True, text=True, timeout=120)
 
 
 def bounds(network):
@@ -50,13 +45,10 @@ def check(pool, supernet, old_length, new_lengths, exit_code):
     slots = rng.sample(range(supernet.num_addresses // size), PAIRS)
     ranges = [ip_network((supernet[slot * size], old_length)) for slot in slots]
     lengths = [rng.choice(new_lengths) for _ in range(2 * PAIRS)]
-    with open("islands.csv", "w") as file:
-        file.write("island,travel_cost\n")
-        file.writelines(f"I{island},1000\n" for island in range(20))
-    with open("networks.csv", "w") as file:
-        file.write("island,branch,network,range,devices,fixed,zones,new_prefix\n")
-        for at, length in enumerate(lengths):
-            file.write(f"I{at // 2 % 20},B{at},lan,{ranges[at // 2]},1,no,,{length}\n")
+    rows = [
+        [f"I{at // 2 % 20}", f"B{at}", "lan", ranges[at // 2], 1, "no", "", length] for at, length in enumerate(lengths)
+    ]
+    write_bank([(f"I{island}", 1000) for island in range(20)], rows, extra_columns=["new_prefix"])
 
     result = run("--pool", " ".join(map(str, pool)))
     assert (result.returncode, result.stderr) == (exit_code, ""), (result.returncode, result.stderr[:300])
