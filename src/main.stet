@@ -1,5 +1,5 @@
-// renumber ISLANDS NETWORKS --device-cost RUPIAH [--search N] [--zones ZONES] [--pool RANGES]
-// [--csv]
+// renumber ISLANDS NETWORKS --device-cost RUPIAH
+//   [--search N] [--zones ZONES] [--pool RANGES] [--csv]
 //
 // Prints which networks to renumber, by island, and the clash that justifies each change.
 import cli
