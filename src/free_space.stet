@@ -95,6 +95,7 @@ fn parts_left(whole: Span, taken: [Span]) -> List<Span> {
     invariant is_inside(rest, whole) and rest.last == whole.last
     invariant every at in 0..done { not overlap(rest, taken[at]) }
 
+    // No free span is lost or cut in two.
     invariant every free: Span {
       if is_inside(free, whole) and avoids(free, taken) {
         is_inside(free, rest) or any part in parts { is_inside(free, part) }

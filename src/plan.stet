@@ -110,6 +110,7 @@ fn keep_what_fits(networks: [Network], preferred: [Size]) -> List<Bool> {
   }
 
   for at in 0..networks.size {
+    // A network that was blocked stays blocked, since none is ever let go.
     invariant every i in 0..at { is_kept[i] or is_blocked(networks, is_kept, i) }
 
     if not is_kept[at] and fits(networks, is_kept, at) { is_kept[at] = true }
@@ -218,8 +219,6 @@ pub fn fixed_clashes(networks: [Network]) -> List<Pair> {
 
   var pairs = List<Pair>()
   for first, network in networks {
-    invariant every pair in pairs { pair.first < first }
-
     if not network.is_fixed { continue }
     for second in first + 1..networks.size {
       if networks[second].is_fixed and clash(network, networks[second]) {

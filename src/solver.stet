@@ -21,6 +21,7 @@ pub fn solve(graph: Graph, take open: BitSet, steps: Size) -> Solution {
   parts = graph.connected_parts(open)
   proof rivals.parts_add_up(graph, graph.best_choice(open), parts)
   for at, part in parts {
+    // The nodes so far are a valid choice, and rule out nothing in the parts to come.
     invariant graph.can_choose(nodes, whole)
     invariant every later in at..parts.size { graph.leaves_open(nodes, parts[later]) }
     invariant search.is_cut_short
