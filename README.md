@@ -181,9 +181,9 @@ Flores,Maumere,tellers,192.168.2.0/25,11,10.64.2.0/25,Denpasar / tellers (192.16
 ```
 
 `new_range` is empty without `--pool`, and is `no room` where the pool had none. With nothing to
-renumber, there's just the header. The sheet is UTF-8, and only a cell with a comma or a double quote
-is quoted. Names are spelled as in the report, so a spreadsheet may take one that starts with `=`
-for a formula.
+renumber, there's just the header. The crews' sheet is UTF-8, and only a cell with a comma or a
+double quote is quoted. Names are spelled as in the report, so a spreadsheet may take one that starts
+with `=` for a formula.
 
 Warnings and exit codes are as without `--csv`. Clashes between fixed networks have no row, so the
 report's `UNRESOLVED` lines go to standard error. The costs are left out, and so is the line that
