@@ -26,7 +26,15 @@ pub data Inventory {
 // One row of the networks' file. Its request is kept out of the network, so that no plan sees it.
 pub data Entry { line: Size, network: Network, range: Range, request: Request }
 
-pub fn Inventory.networks(self) -> List<Network> { @entries.map(entry => entry.network) }
+// They're moved, since copying spreads their zones out in memory. That made a bank of 20,000
+// overlapping networks take a fifth longer.
+pub fn Inventory.networks(take self) -> List<Network> {
+  claim result == (old @entries).map(entry => entry.network)
+
+  var networks = List<Network>()
+  for entry in take @entries { networks.push(take entry.network) }
+  networks
+}
 
 // With `listed_zones`, which holds spelling keys, a row that has any other zone is refused.
 pub fn read_networks(

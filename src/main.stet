@@ -80,20 +80,20 @@ fn load(options: Options) -> Input {
     inventory.read_networks(text, islands, listed_zones, reads_new_prefix: pool is not none)
   })
 
-  networks = found.networks()
-  if networks.is_empty() {
+  if found.entries.is_empty() {
     fail BadInput { messages: ["{options.networks} has no networks"] }
   }
 
   warn(warnings.about_networks_file("{options.networks}", found))
   if pool is some(listed) { warn(warnings.about_pool(listed)) }
 
-  bank = Bank { islands, networks, device_cost: options.device_cost }
+  requests = found.entries.map(entry => entry.request)
+  bank = Bank { islands, networks: found.networks(), device_cost: options.device_cost }
   if not bank.has_countable_costs() {
     fail BadInput { messages: ["the costs or the devices are too large to add up"] }
   }
 
-  Input { bank, pool, requests: found.entries.map(entry => entry.request) }
+  Input { bank, pool, requests }
 }
 
 fn run(options: Options) -> Outcome {
